@@ -1,0 +1,22 @@
+// The tables, and the accounts that the server library keeps in them.
+import server/db
+import server/idempotency_sql
+import server/members
+import server/members_sql
+import server/session_sql
+
+// Nobody signs up, so each name is an address that the operator or the office manager gave.
+pub const accounts = members_sql.Accounts { options: members.Options { names: :confirmed_emails } }
+
+pub type Migrations {}
+
+// At startup the server runs any of these that it hasn't run before. To change a table, add a step
+// at the end, and never edit one that has run.
+pub Migrations is db.Schema {
+  steps = [
+    db.app_id("ae57c1bfc1360fbe"),
+    idempotency_sql.create_table,
+    members_sql.create_table,
+    session_sql.create_table,
+  ]
+}

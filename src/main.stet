@@ -1,0 +1,53 @@
+// Issues a school district's asset tags, and looks them up. Any number of copies can share the
+// database. NOTES.md has the rules that must always hold, and README.md says what checks each.
+
+import cores
+import settings
+import system
+import server/account
+import server/config
+import server/db { Db, Tx }
+import server/http
+import server/members
+import server/members_sql
+import server/session
+import server/session_sql
+import ./accounts
+import ./database
+
+// Technicians have role 0.
+const manager_role = 1
+
+fn add_routes(edit router: http.Router<Text>) {
+  accounts.add_routes(edit router)
+  router.health("/healthz", () => true)
+}
+
+fn main() {
+  system.private_file_modes()
+  host = settings.host("HOST") else "127.0.0.1"
+  port = settings.port("PORT") else 8080
+  http_config = http.Config { max_body: 65_536, staff_role: manager_role }
+
+  // Check the settings first, since a migration can't be undone.
+  http_config.validate(host)
+  session.bearer_only()
+  account.reserve_hash_memory()
+
+  var opened = db.open_from_settings(db.all_serializable())
+  opened.migrate<database.Migrations>()
+
+  with Db = opened, session.Sessions = session_sql.in_db() {
+    members.add_admin_from_env("MANAGER_EMAIL", "MANAGER_PASSWORD", database.accounts, manager_role)
+    cores.each(config.core_count(port), _ => {
+      http.serve(
+        host,
+        port,
+        http_config,
+        request => members_sql.identify_caller(request, database.accounts),
+        http.json_errors,
+        add_routes,
+      )
+    })
+  }
+}

@@ -1,0 +1,20 @@
+// Helpers for the tests that run the real server beside an empty database, on a simulated network
+// and clock.
+import json
+import server/db { Schema }
+import server/scenarios { Reply, TestClient, anonymous, as_user }
+import server/test_db
+import ./database
+import ./main
+
+pub const manager_email: Str = "office@district.example"
+pub const manager_password: Str = "the manager's password"
+
+pub fn with_server(scene: fn()) {
+  settings = ["MANAGER_EMAIL={manager_email}", "MANAGER_PASSWORD={manager_password}"]
+  test_db.run(main.main, database.Migrations.steps, settings: settings, scene)
+}
+
+pub fn log_in(email: Str, password: Str) -> Reply {
+  anonymous().post("/login", json.object().put("email", email).put("password", password).finish())
+}
