@@ -18,5 +18,9 @@ pub Migrations is db.Schema {
     idempotency_sql.create_table,
     members_sql.create_table,
     session_sql.create_table,
+    db.step(
+      "create_school",
+      "create table school (id bigserial primary key, name text not null unique)",
+    ),
   ]
 }

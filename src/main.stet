@@ -12,14 +12,14 @@ import server/members
 import server/members_sql
 import server/session
 import server/session_sql
+import ./access { manager_role }
 import ./accounts
 import ./database
-
-// Technicians have role 0.
-const manager_role = 1
+import ./schools
 
 fn add_routes(edit router: http.Router<Text>) {
   accounts.add_routes(edit router)
+  schools.add_routes(edit router)
   router.health("/healthz", () => true)
 }
 

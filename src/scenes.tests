@@ -18,3 +18,13 @@ pub fn with_server(scene: fn()) {
 pub fn log_in(email: Str, password: Str) -> Reply {
   anonymous().post("/login", json.object().put("email", email).put("password", password).finish())
 }
+
+pub fn signed_in(email: Str, password: Str) -> TestClient {
+  as_user(email).with_login(log_in(email, password))
+}
+
+pub fn manager() -> TestClient { signed_in(manager_email, manager_password) }
+
+pub fn add_school(manager: TestClient, name: Str) -> Int {
+  manager.post("/schools", json.object().put("name", name).finish()).int_at("id")
+}
