@@ -23,6 +23,13 @@ pub Schools is row_ids.Table {
   fn column() -> row_ids.Column { Schools.whole().ids_in("id") }
 }
 
+pub type Technicians {}
+Technicians is tables.Shared { name = "technician" }
+
+pub Technicians is row_ids.Table {
+  fn column() -> row_ids.Column { Technicians.whole().ids_in("id") }
+}
+
 // ## What everyone who is signed in may see
 
 pub fn all_schools(_: SignedIn<Text>) -> sql.Rows<Schools> { Schools.rows().read_only() }
@@ -30,3 +37,7 @@ pub fn all_schools(_: SignedIn<Text>) -> sql.Rows<Schools> { Schools.rows().read
 // ## What only the office manager may do
 
 pub fn schools_for_manager(_: Manager) -> sql.Writable<Schools, sql.Everyone> { Schools.rows() }
+
+pub fn technicians_for_manager(_: Manager) -> sql.Writable<Technicians, sql.Everyone> {
+  Technicians.rows()
+}

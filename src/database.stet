@@ -1,6 +1,7 @@
 // The tables, and the accounts that the server library keeps in them.
 import server/db
 import server/idempotency_sql
+import server/jobs_sql
 import server/members
 import server/members_sql
 import server/session_sql
@@ -21,6 +22,16 @@ pub Migrations is db.Schema {
     db.step(
       "create_school",
       "create table school (id bigserial primary key, name text not null unique)",
+    ),
+    jobs_sql.create_calls_table,
+    members_sql.create_reset_table,
+    db.step(
+      "create_technician",
+      """
+        create table technician (
+          id text primary key references st_member,
+          school_id bigint not null references school)
+        """,
     ),
   ]
 }

@@ -8,18 +8,23 @@ import server/account
 import server/config
 import server/db { Db, Tx }
 import server/http
+import server/mail
 import server/members
 import server/members_sql
 import server/session
 import server/session_sql
 import ./access { manager_role }
+import ./account_mail
 import ./accounts
 import ./database
 import ./schools
+import ./technicians
 
-fn add_routes(edit router: http.Router<Text>) {
+fn add_routes(edit router: http.Router<Text>, sender: Text) {
   accounts.add_routes(edit router)
   schools.add_routes(edit router)
+  technicians.add_routes(edit router)
+  router.background(() => account_mail.send_codes(sender))
   router.health("/healthz", () => true)
 }
 
@@ -31,6 +36,9 @@ fn main() {
 
   // Check the settings first, since a migration can't be undone.
   http_config.validate(host)
+  sender = account_mail.sender_from_settings()
+  _ = account_mail.relay_from_settings()
+
   session.bearer_only()
   account.reserve_hash_memory()
 
@@ -40,14 +48,16 @@ fn main() {
   with Db = opened, session.Sessions = session_sql.in_db() {
     members.add_admin_from_env("MANAGER_EMAIL", "MANAGER_PASSWORD", database.accounts, manager_role)
     cores.each(config.core_count(port), _ => {
-      http.serve(
-        host,
-        port,
-        http_config,
-        request => members_sql.identify_caller(request, database.accounts),
-        http.json_errors,
-        add_routes,
-      )
+      with mail.Transport = account_mail.relay_from_settings() {
+        http.serve(
+          host,
+          port,
+          http_config,
+          request => members_sql.identify_caller(request, database.accounts),
+          http.json_errors,
+          router => add_routes(edit router, sender),
+        )
+      }
     })
   }
 }

@@ -2,29 +2,63 @@
 // and clock.
 import json
 import server/db { Schema }
-import server/scenarios { Reply, TestClient, anonymous, as_user }
+import server/scenarios {
+  Checkpoint, Reply, TestClient, anonymous, as_user, becomes_true, checkpoint, last_as_reply,
+  mail_relay_address,
+}
 import server/test_db
 import ./database
 import ./main
 
 pub const manager_email: Str = "office@district.example"
 pub const manager_password: Str = "the manager's password"
+pub const password: Str = "a technician's password"
 
 pub fn with_server(scene: fn()) {
-  settings = ["MANAGER_EMAIL={manager_email}", "MANAGER_PASSWORD={manager_password}"]
+  settings = [
+    "MANAGER_EMAIL={manager_email}",
+    "MANAGER_PASSWORD={manager_password}",
+    "MAIL_FROM=tags@district.example",
+    "SMTP={mail_relay_address("smtp")}",
+  ]
   test_db.run(main.main, database.Migrations.steps, settings: settings, scene)
 }
 
-pub fn log_in(email: Str, password: Str) -> Reply {
-  anonymous().post("/login", json.object().put("email", email).put("password", password).finish())
+pub fn log_in(email: Str, typed: Str) -> Reply {
+  anonymous().post("/login", json.object().put("email", email).put("password", typed).finish())
 }
 
-pub fn signed_in(email: Str, password: Str) -> TestClient {
-  as_user(email).with_login(log_in(email, password))
+pub fn signed_in(email: Str, typed: Str) -> TestClient {
+  as_user(email).with_login(log_in(email, typed))
 }
 
 pub fn manager() -> TestClient { signed_in(manager_email, manager_password) }
 
 pub fn add_school(manager: TestClient, name: Str) -> Int {
   manager.post("/schools", json.object().put("name", name).finish()).int_at("id")
+}
+
+pub fn invite(by: TestClient, email: Str, school_id: Int) -> Reply {
+  by.post("/technicians", json.object().put("email", email).put("school_id", school_id).finish())
+}
+
+// Waits for a mail to this address, and returns the code in it.
+pub fn mailed_code(since: Checkpoint, email: Str) -> Text {
+  expect becomes_true(2m, () => since.outgoing_calls("MAIL").any(mail => mail.contains(email)))
+  body = last_as_reply(since.outgoing_calls("MAIL").filter(mail => mail.contains(email))).body
+  copy (body.cut_text("Code: ").1 else panic("the mail has no code")).trim()
+}
+
+pub fn choose_password(code: Str, new: Str) -> Reply {
+  anonymous().post("/password", json.object().put("code", code).put("password", new).finish())
+}
+
+pub data Technician { id: Text, client: TestClient }
+
+// Invites a technician, who accepts and logs in.
+pub fn join(manager: TestClient, email: Str, school_id: Int) -> Technician {
+  since = checkpoint()
+  id = invite(manager, email, school_id).text_at("id")
+  expect choose_password(mailed_code(since, email), password).status() == 204
+  Technician { id, client: signed_in(email, password) }
 }

@@ -1,0 +1,71 @@
+import keys { FakeKeys }
+import server/scenarios { checkpoint, day, kill, set_peer, start, wait }
+import ./scenes { add_school, choose_password, invite, mailed_code, password, with_server }
+
+with scenarios
+with Keys, KeyChecks = FakeKeys.with_keys([("DATABASE_URL", "".bytes)])
+
+const ann: Str = "ann@oak.example"
+
+test "an invited technician chooses a password with the mailed code, which works once" {
+  with_server(() => {
+    (manager, since) = (scenes.manager(), checkpoint())
+    expect invite(manager, ann, add_school(manager, "Oak")).status() == 201
+    code = mailed_code(since, ann)
+    expect scenes.log_in(ann, password).status() == 401
+    expect choose_password("not the code", password).status() == 403
+    expect choose_password(code, "short").status() == 400
+    expect choose_password(code, password).status() == 204
+    expect choose_password(code, "another long password").status() == 403
+    expect scenes.log_in(ann, password).status() == 200
+  })
+}
+
+test "only the manager invites, and only a new address to a real school" {
+  with_server(() => {
+    manager = scenes.manager()
+    oak = add_school(manager, "Oak")
+    technician = scenes.join(manager, ann, oak).client
+    expect invite(technician, "bo@oak.example", oak).status() == 403
+    expect technician.post("/schools", `{"name": "Elm"}`).status() == 403
+    expect invite(manager, "bo@oak.example", oak + 1).status() == 404
+    expect invite(manager, "bo", oak).status() == 400
+    expect invite(manager, "ANN@oak.example", oak).status() == 409
+    expect invite(manager, scenes.manager_email, oak).status() == 409
+  })
+}
+
+test "a second invitation replaces the first, and ends after a week" {
+  with_server(() => {
+    (manager, since) = (scenes.manager(), checkpoint())
+    (oak, elm) = (add_school(manager, "Oak"), add_school(manager, "Elm"))
+    id = invite(manager, ann, oak).text_at("id")
+    first = mailed_code(since, ann)
+
+    later = checkpoint()
+    again = invite(manager, ann, elm)
+    expect again.text_at("id") == id and again.int_at("school_id") == elm
+    second = mailed_code(later, ann)
+    expect choose_password(first, password).status() == 403
+
+    kill()
+    wait(day * 7 + 1m)
+    start([])
+    expect choose_password(second, password).status() == 403
+  })
+}
+
+test "an invitation outlasts a relay that's down and a crash" {
+  with_server(() => {
+    manager = scenes.manager()
+    set_peer("smtp", :down)
+    expect invite(manager, ann, add_school(manager, "Oak")).status() == 201
+    wait(5s)
+    kill()
+
+    set_peer("smtp", :ok)
+    since = checkpoint()
+    start([])
+    expect choose_password(mailed_code(since, ann), password).status() == 204
+  })
+}
