@@ -62,3 +62,7 @@ pub fn join(manager: TestClient, email: Str, school_id: Int) -> Technician {
   expect choose_password(mailed_code(since, email), password).status() == 204
   Technician { id, client: signed_in(email, password) }
 }
+
+pub fn forgot(email: Str) -> Reply {
+  anonymous().post("/forgot", json.object().put("email", email).finish())
+}
