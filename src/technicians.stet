@@ -1,10 +1,12 @@
-// The office manager invites technicians, each to one school.
+// The office manager invites technicians, each to one school, and decides how long they stay.
 import error
 import json { Json }
 import sql { Row }
-import server/db { Tx }
+import server/db { Page, Tx }
 import server/http { Created }
 import server/members
+import server/members_sql
+import server/owned
 import server/password_reset
 import server/row
 import server/row_ids { Id }
@@ -15,6 +17,10 @@ import ./schools { School }
 
 pub fn add_routes(edit router: http.Router<Text>) {
   router.change("POST /technicians", invite_technician)
+  router.read("GET /technicians", list_technicians)
+  router.change("PUT /technicians/:id/school", move)
+  router.change("POST /technicians/:id/disable", disable)
+  router.change("POST /technicians/:id/enable", enable)
 }
 
 data Invitation is Json { email: Text, school_id: Id<Schools> }
@@ -30,4 +36,41 @@ fn invite_technician(manager: Manager, edit tx: Tx, invitation: Invitation) -> C
     values ({member.id}, {school.id})
     on conflict (id) do update set school_id = excluded.school_id returning *
     """)))
+}
+
+type Status = invited | active | disabled
+data Technician is Json { id: Id<Technicians>, email: Text, school_id: Id<Schools>, status: Status }
+
+fn list_technicians(manager: Manager, paging: owned.Wanted<100>) -> Page<Technician> {
+  page = db.page<Placement>(access.technicians_for_manager(manager), "id", paging.page())
+  Page { items: page.items.map(placement => with_account(placement)), next: page.next }
+}
+
+// Only the library can read the accounts, so they can't be joined in SQL.
+fn with_account(placement: Placement) -> Technician {
+  member = members_sql.get(placement.id.value) else panic("a foreign key keeps the account")
+  Technician {
+    id: placement.id,
+    email: member.name,
+    school_id: placement.school_id,
+    status: if member.disabled { :disabled } else if member.invited { :invited } else { :active },
+  }
+}
+
+data Move is Json { school_id: Id<Schools> }
+
+fn move(manager: Manager, edit tx: Tx, id: Id<Technicians>, to: Move) {
+  school = error.found(tx.find<School>(access.schools_for_manager(manager), to.school_id))
+  tx.must_change(
+    "update {access.technicians_for_manager(manager)} set school_id = {school.id} where id = {id}"
+  )
+}
+
+// Ends their sessions, and any code that they've been mailed.
+fn disable(manager: Manager, edit tx: Tx, id: Str) {
+  members.disable(edit tx, id, members.as_staff(manager), accounts)
+}
+
+fn enable(manager: Manager, edit tx: Tx, id: Str) {
+  members.enable(edit tx, id, members.as_staff(manager), accounts)
 }

@@ -69,3 +69,53 @@ test "an invitation outlasts a relay that's down and a crash" {
     expect choose_password(mailed_code(since, ann), password).status() == 204
   })
 }
+
+test "a disabled technician stays out until they're enabled" {
+  with_server(() => {
+    manager = scenes.manager()
+    technician = scenes.join(manager, ann, add_school(manager, "Oak"))
+    expect technician.client.post("/technicians/{technician.id}/disable", "").status() == 403
+    expect manager.post("/technicians/nobody/disable", "").status() == 404
+    expect manager.post("/technicians/{technician.id}/disable", "").status() == 204
+    expect manager.get("/technicians").text_at("items.0.status") == "disabled"
+    expect technician.client.get("/schools").status() == 401
+    expect scenes.log_in(ann, password).status() == 403
+
+    since = checkpoint()
+    expect scenes.forgot(ann).status() == 202
+    wait(1m)
+    expect since.outgoing_calls("MAIL").is_empty()
+
+    expect manager.post("/technicians/{technician.id}/enable", "").status() == 204
+    expect manager.get("/technicians").text_at("items.0.status") == "active"
+    expect scenes.log_in(ann, password).status() == 200
+  })
+}
+
+test "disabling someone withdraws their invitation" {
+  with_server(() => {
+    (manager, since) = (scenes.manager(), checkpoint())
+    id = invite(manager, ann, add_school(manager, "Oak")).text_at("id")
+    code = mailed_code(since, ann)
+    expect manager.get("/technicians").text_at("items.0.status") == "invited"
+    expect manager.post("/technicians/{id}/disable", "").status() == 204
+    expect choose_password(code, password).status() == 403
+  })
+}
+
+test "only the manager lists technicians, and moves them between schools" {
+  with_server(() => {
+    manager = scenes.manager()
+    (oak, elm) = (add_school(manager, "Oak"), add_school(manager, "Elm"))
+    technician = scenes.join(manager, ann, oak)
+    (path, to_elm) = ("/technicians/{technician.id}/school", "\{\"school_id\": {elm}}")
+    expect technician.client.get("/technicians").status() == 403
+    expect technician.client.put(path, to_elm).status() == 403
+    expect manager.put(path, `{"school_id": 99}`).status() == 404
+    expect manager.put(path, to_elm).status() == 204
+
+    listed = manager.get("/technicians")
+    expect listed.int_at("items.size") == 1 and listed.text_at("items.0.email") == ann
+    expect listed.int_at("items.0.school_id") == elm
+  })
+}
