@@ -2,7 +2,7 @@
 // functions, so a handler can't forget the rule.
 
 import sql
-import server/http { SignedIn, Staff }
+import server/http { MaybeStaff, SignedIn, Staff }
 import server/row_ids
 import server/tables
 
@@ -12,6 +12,9 @@ import server/tables
 pub const manager_role = 1
 
 pub type Manager = Staff<Text>
+
+// A technician or the office manager.
+pub type User = MaybeStaff<Text>
 
 // ## Tables
 
@@ -30,9 +33,49 @@ pub Technicians is row_ids.Table {
   fn column() -> row_ids.Column { Technicians.whole().ids_in("id") }
 }
 
-// ## What everyone who is signed in may see
+pub type TagCounter {}
+TagCounter is tables.Shared { name = "tag_counter" }
+
+pub type Batches {}
+Batches is tables.Shared { name = "batch" }
+
+pub Batches is row_ids.Table {
+  Key = Int
+  fn column() -> row_ids.Column { Batches.whole().ids_in("id") }
+}
+
+pub type Tags {}
+Tags is tables.Shared { name = "tag" }
+
+// ## What everyone who is signed in may reach
 
 pub fn all_schools(_: SignedIn<Text>) -> sql.Rows<Schools> { Schools.rows().read_only() }
+
+pub fn tag_counter(_: User) -> sql.Writable<TagCounter, sql.Everyone> { TagCounter.rows() }
+
+// Includes those for a school that they've since left.
+pub fn batches_ordered_by(user: User) -> sql.Rows<Batches> {
+  Batches.rows().where("ordered_by = {user.caller.id}").read_only()
+}
+
+// ## What a technician may reach at their own school, and the office manager at any
+
+pub fn own_schools(user: User) -> sql.Rows<Schools> {
+  if user.staff is not none { return Schools.rows().read_only() }
+  Schools.rows()
+    .where(
+      "id in (select technician.school_id from {Technicians.rows()} where technician.id = {user.caller.id})"
+    )
+    .read_only()
+}
+
+pub fn own_batches(user: User) -> sql.Writable<Batches, sql.Everyone> {
+  Batches.rows().restrict_to("school_id in (select school.id from {own_schools(user)})")
+}
+
+pub fn own_tags(user: User) -> sql.Writable<Tags, sql.Everyone> {
+  Tags.rows().restrict_to("batch_id in (select batch.id from {own_batches(user)})")
+}
 
 // ## What only the office manager may do
 

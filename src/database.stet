@@ -1,5 +1,6 @@
 // The tables, and the accounts that the server library keeps in them.
 import server/db
+import server/db_rules
 import server/idempotency_sql
 import server/jobs_sql
 import server/members
@@ -33,5 +34,33 @@ pub Migrations is db.Schema {
           school_id bigint not null references school)
         """,
     ),
+    db.step(
+      "create_tags",
+      """
+        create table tag_counter (
+          is_only_row boolean primary key default true check (is_only_row),
+          next_serial bigint not null);
+        insert into tag_counter (next_serial) values (1000000);
+
+        create table batch (
+          id bigserial primary key,
+          school_id bigint not null references school,
+          ordered_by text not null references st_member,
+          count integer not null check (count > 0),
+          first_tag text not null,
+          last_tag text not null,
+          issued_at timestamptz not null default now());
+        create index batch_by_school on batch (school_id, id);
+        create index batch_by_member on batch (ordered_by, issued_at);
+
+        create table tag (number text primary key, batch_id bigint not null references batch);
+        create index tag_by_batch on tag (batch_id)
+        """,
+    ),
+
+    // With the tag's primary key, these keep any number from being issued twice.
+    db_rules.on_update("counter_only_rises", "tag_counter", "new.next_serial >= old.next_serial"),
+    db_rules.on_update("tag_never_changes", "tag", "false"),
+    db_rules.on_delete("tag_is_never_deleted", "tag", "false"),
   ]
 }

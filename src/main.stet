@@ -16,6 +16,7 @@ import server/session_sql
 import ./access { manager_role }
 import ./account_mail
 import ./accounts
+import ./batches
 import ./database
 import ./schools
 import ./technicians
@@ -24,6 +25,7 @@ fn add_routes(edit router: http.Router<Text>, sender: Text) {
   accounts.add_routes(edit router)
   schools.add_routes(edit router)
   technicians.add_routes(edit router)
+  batches.add_routes(edit router)
   router.background(() => account_mail.send_codes(sender))
   router.health("/healthz", () => true)
 }

@@ -66,3 +66,19 @@ pub fn join(manager: TestClient, email: Str, school_id: Int) -> Technician {
 pub fn forgot(email: Str) -> Reply {
   anonymous().post("/forgot", json.object().put("email", email).finish())
 }
+
+// Ann works at Oak, and Bo at Elm.
+pub data District { manager: TestClient, oak: Int, elm: Int, ann: TestClient, bo: TestClient }
+
+pub fn with_district(scene: fn(District)) {
+  with_server(() => {
+    office = manager()
+    (oak, elm) = (add_school(office, "Oak"), add_school(office, "Elm"))
+    (ann, bo) = (join(office, "ann@oak.example", oak), join(office, "bo@elm.example", elm))
+    scene(District { manager: office, oak, elm, ann: ann.client, bo: bo.client })
+  })
+}
+
+pub fn order(by: TestClient, school_id: Int, count: Int) -> Reply {
+  by.post("/batches", json.object().put("school_id", school_id).put("count", count).finish())
+}

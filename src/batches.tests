@@ -1,0 +1,140 @@
+import keys { FakeKeys }
+import tasks
+import server/db { Db }
+import server/scenarios { day, kill, start, wait }
+import server/test_db
+import ./scenes { order, with_district }
+
+with scenarios
+with Keys, KeyChecks = FakeKeys.with_keys([("DATABASE_URL", "".bytes)])
+
+fn issued_numbers() -> List<Text> {
+  test_db.rows("select number from tag order by number").map(cells => cells[0] else "")
+}
+
+fn first_numbers(count: Size) -> List<Text> {
+  List.filled_by(count, i => "{Tag.of_serial(numbering.first_serial + i)}")
+}
+
+// Sends a statement that doesn't come from the server, and returns why it was refused, if it was.
+fn refusal_of(statement: sql.Statement) -> Text? {
+  with db.Pool = db.new_pool(), Db = test_db.of_scene() {
+    db.transaction(tx => tx.execute(statement)) catch e { return e.operator_message() }
+  }
+
+  none
+}
+
+fn is_refused_by(rule: Str, statement: sql.Statement) -> Bool {
+  refusal_of(statement) is some(why) and why.contains(rule)
+}
+
+test "each batch has the next numbers, whichever school it's for" {
+  with_district(district => {
+    first = order(district.ann, district.oak, 3)
+    expect first.status() == 201 and first.int_at("count") == 3
+    expect (first.text_at("first_tag"), first.text_at("last_tag")) == ("10000004", "10000020")
+    expect order(district.bo, district.elm, 1).text_at("first_tag") == "10000036"
+
+    kill()
+    start([])
+    expect order(district.manager, district.oak, 2).text_at("first_tag") == "10000048"
+    expect issued_numbers() == first_numbers(6)
+  })
+}
+
+test "a technician orders and lists only their own school's batches" {
+  with_district(district => {
+    expect order(district.bo, district.oak, 1).status() == 404
+    expect order(district.manager, 99, 1).status() == 404
+    for count in [-1, 0, 1_001] {
+      expect order(district.ann, district.oak, count).status() == 400
+    }
+
+    expect order(district.ann, district.oak, 1).text_at("first_tag") == "10000004"
+
+    expect district.ann.get("/batches").int_at("items.size") == 1
+    expect district.bo.get("/batches").int_at("items.size") == 0
+    expect district.manager.get("/batches").int_at("items.size") == 1
+  })
+}
+
+test "batches that are ordered at once share no number" {
+  with_district(district => {
+    replies = tasks.map_index(6, i => {
+      if i % 2 == 0 {
+        order(district.ann, district.oak, 2)
+      } else {
+        order(district.bo, district.elm, 3)
+      }
+    })
+
+    expect replies.all(reply => reply.status() == 201)
+    expect Set.of(replies.map(reply => reply.text_at("first_tag"))).size == 6
+    expect issued_numbers() == first_numbers(15)
+  })
+}
+
+test "whatever fails, an order that's sent again is issued once" {
+  set_time_limit(5m)
+  with_district(district => {
+    ann = district.ann.with_header("idempotency-key", "first")
+    _ = simulate(() => order(ann, district.oak, 2))
+    expect order(ann, district.oak, 2).text_at("first_tag") == "10000004"
+    expect order(district.bo, district.elm, 1).text_at("first_tag") == "10000020"
+    expect issued_numbers() == first_numbers(3)
+  })
+}
+
+test "the last numbers are issued, and then no more" {
+  with_district(district => {
+    expect refusal_of("update tag_counter set next_serial = 9999998") is none
+    expect order(district.ann, district.oak, 3).status() == 409
+    expect order(district.ann, district.oak, 2).text_at("last_tag") == "99999992"
+    expect order(district.ann, district.oak, 1).contains("out_of_numbers")
+    expect issued_numbers() == ["99999984", "99999992"]
+  })
+}
+
+test "one person's orders are limited for a day, and a refusal uses no numbers" {
+  set_time_limit(2m)
+  with_district(district => {
+    for _ in 0..19 {
+      expect order(district.ann, district.oak, 1_000).status() == 201
+    }
+
+    expect order(district.ann, district.oak, 999).status() == 201
+    expect order(district.ann, district.oak, 2).status() == 429
+    expect order(district.ann, district.oak, 1).status() == 201
+    expect order(district.bo, district.elm, 1).text_at("first_tag").starts_with("1020000")
+
+    kill()
+    wait(day + 1m)
+    start([])
+    expect order(district.ann, district.oak, 1).status() == 201
+  })
+}
+
+test "the database itself refuses whatever could issue a number again" {
+  with_district(district => {
+    _ = order(district.ann, district.oak, 2)
+    expect is_refused_by(
+      "tag_pkey",
+      "insert into tag (number, batch_id) select '10000004', id from batch",
+    )
+    expect is_refused_by("tag_is_never_deleted", "delete from tag")
+    expect is_refused_by(
+      "tag_never_changes",
+      "update tag set number = '10000020' where number = '10000004'",
+    )
+    expect is_refused_by(
+      "counter_only_rises",
+      "update tag_counter set next_serial = next_serial - 1",
+    )
+    expect is_refused_by(
+      "tag_counter_pkey",
+      "insert into tag_counter (next_serial) values (1000000)",
+    )
+    expect refusal_of("update tag_counter set next_serial = next_serial + 1") is none
+  })
+}
