@@ -1,4 +1,5 @@
-// Issues tags to a school, a batch at a time.
+// Issues tags to a school, a batch at a time, and hands each batch over as a label sheet.
+import csv
 import error
 import json { Json }
 import sql { Row }
@@ -7,6 +8,7 @@ import server/http { Created }
 import server/owned
 import server/row
 import server/row_ids { Id }
+import server/sheets
 import server/verbs { Verbs }
 import ./access { Batches, Schools, User }
 import ./numbering { Tag }
@@ -15,6 +17,7 @@ import ./schools { School }
 pub fn add_routes(edit router: http.Router<Text>) {
   router.change("POST /batches", issue_batch)
   router.read("GET /batches", list_batches)
+  router.query("GET /batches/:id/sheet", download_sheet)
 }
 
 const max_batch_size = 1_000
@@ -81,4 +84,18 @@ fn check_quota(edit tx: Tx, user: User, count: BatchSize) {
 
 fn list_batches(user: User, paging: owned.Wanted<100>) -> Page<Batch> {
   db.page<Batch>(access.own_batches(user), "id desc", paging.page())
+}
+
+// A batch's sheet can be fetched again, as after a paper jam. That issues nothing.
+fn download_sheet(user: User, edit tx: Tx, id: Id<Batches>) -> http.Response {
+  batch = error.found(tx.find<Batch>(access.own_batches(user), id))
+  school = row.required(tx.find<School>(access.own_schools(user), batch.school_id))
+  tags =
+    tx.all<Tag>("select number from {access.own_tags(user)} where batch_id = {id} order by number")
+
+  // A sheet for people would put a ' before each tag, and the printer would print it.
+  var sheet = csv.Writer.for_programs(',')
+  sheet.write_row(["tag", "school"])
+  for tag in tags { sheet.write_row(["{tag}", school.name]) }
+  sheets.download("batch-{id}.csv", sheet)
 }

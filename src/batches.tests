@@ -138,3 +138,34 @@ test "the database itself refuses whatever could issue a number again" {
     expect refusal_of("update tag_counter set next_serial = next_serial + 1") is none
   })
 }
+
+test "a sheet has a row for each of its batch's labels, and is the same each time" {
+  with_district(district => {
+    school = scenes.add_school(district.manager, `École "Pine", East`)
+    _ = order(district.ann, district.oak, 1)
+    id = order(district.manager, school, 2).int_at("id")
+    _ = order(district.ann, district.oak, 1)
+
+    sheet = district.manager.get("/batches/{id}/sheet")
+    name = `"École ""Pine"", East"`
+    expect sheet.body == "tag,school\r\n10000012,{name}\r\n10000020,{name}\r\n"
+    expect sheet.header("content-type") == "text/csv; charset=utf-8"
+    expect sheet.header("content-disposition").contains("batch-{id}.csv")
+    expect district.manager.get("/batches/{id}/sheet").body == sheet.body
+  })
+}
+
+test "a sheet is for its school's technicians, and one who moves loses it" {
+  with_district(district => {
+    cy = scenes.join(district.manager, "cy@oak.example", district.oak)
+    path = "/batches/{order(cy.client, district.oak, 1).int_at("id")}/sheet"
+    expect district.ann.get(path).body == "tag,school\r\n10000004,Oak\r\n"
+    expect district.bo.get(path).status() == 404
+
+    to_elm = json.object().put("school_id", district.elm).finish()
+    expect district.manager.put("/technicians/{cy.id}/school", to_elm).status() == 204
+    expect cy.client.get(path).status() == 404
+    expect order(cy.client, district.oak, 1).status() == 404
+    expect order(cy.client, district.elm, 1).status() == 201
+  })
+}
