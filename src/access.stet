@@ -47,6 +47,9 @@ pub Batches is row_ids.Table {
 pub type Tags {}
 Tags is tables.Shared { name = "tag" }
 
+pub type Assets {}
+Assets is tables.Shared { name = "asset" }
+
 // ## What everyone who is signed in may reach
 
 pub fn all_schools(_: SignedIn<Text>) -> sql.Rows<Schools> { Schools.rows().read_only() }
@@ -75,6 +78,10 @@ pub fn own_batches(user: User) -> sql.Writable<Batches, sql.Everyone> {
 
 pub fn own_tags(user: User) -> sql.Writable<Tags, sql.Everyone> {
   Tags.rows().restrict_to("batch_id in (select batch.id from {own_batches(user)})")
+}
+
+pub fn own_assets(user: User) -> sql.Writable<Assets, sql.Everyone> {
+  Assets.rows().restrict_to("number in (select tag.number from {own_tags(user)})")
 }
 
 // ## What only the office manager may do

@@ -62,5 +62,15 @@ pub Migrations is db.Schema {
     db_rules.on_update("counter_only_rises", "tag_counter", "new.next_serial >= old.next_serial"),
     db_rules.on_update("tag_never_changes", "tag", "false"),
     db_rules.on_delete("tag_is_never_deleted", "tag", "false"),
+    db.step(
+      "create_asset",
+      """
+        create table asset (
+          number text primary key references tag,
+          description text not null,
+          serial_number text,
+          location text)
+        """,
+    ),
   ]
 }

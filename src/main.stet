@@ -16,6 +16,7 @@ import server/session_sql
 import ./access { manager_role }
 import ./account_mail
 import ./accounts
+import ./assets
 import ./batches
 import ./database
 import ./schools
@@ -26,6 +27,7 @@ fn add_routes(edit router: http.Router<Text>, sender: Text) {
   schools.add_routes(edit router)
   technicians.add_routes(edit router)
   batches.add_routes(edit router)
+  assets.add_routes(edit router)
   router.background(() => account_mail.send_codes(sender))
   router.health("/healthz", () => true)
 }

@@ -82,3 +82,7 @@ pub fn with_district(scene: fn(District)) {
 pub fn order(by: TestClient, school_id: Int, count: Int) -> Reply {
   by.post("/batches", json.object().put("school_id", school_id).put("count", count).finish())
 }
+
+pub fn record(by: TestClient, tag: Str, description: Str) -> Reply {
+  by.put("/assets/{tag}", json.object().put("description", description).finish())
+}
