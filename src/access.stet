@@ -53,6 +53,9 @@ Assets is tables.Shared { name = "asset" }
 // ## What everyone who is signed in may reach
 
 pub fn all_schools(_: SignedIn<Text>) -> sql.Rows<Schools> { Schools.rows().read_only() }
+pub fn all_batches(_: SignedIn<Text>) -> sql.Rows<Batches> { Batches.rows().read_only() }
+pub fn all_tags(_: SignedIn<Text>) -> sql.Rows<Tags> { Tags.rows().read_only() }
+pub fn all_assets(_: SignedIn<Text>) -> sql.Rows<Assets> { Assets.rows().read_only() }
 
 pub fn tag_counter(_: User) -> sql.Writable<TagCounter, sql.Everyone> { TagCounter.rows() }
 

@@ -1,7 +1,6 @@
 // Records which piece of equipment each label was stuck on.
 import error
 import json { Json }
-import sql { Row }
 import server/db { Tx }
 import server/http
 import server/verbs { Verbs }
@@ -12,10 +11,11 @@ pub fn add_routes(edit router: http.Router<Text>) {
   router.change("PUT /assets/:tag", record_asset)
 }
 
-type Detail = Text
+pub type Detail = Text
   where not it.is_blank() and it.char_count() <= 200, "must have 1 to 200 characters"
 
-pub data Asset is Json, Row { description: Detail, serial_number: Detail?, location: Detail? }
+pub data Asset { description: Detail, serial_number: Detail?, location: Detail? }
+pub Asset is Json { writes_null = true }
 
 // Replaces whatever was recorded before. A tag that fails its check never gets here, so a typing
 // slip can't overwrite another asset.

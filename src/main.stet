@@ -19,6 +19,7 @@ import ./accounts
 import ./assets
 import ./batches
 import ./database
+import ./lookup
 import ./schools
 import ./technicians
 
@@ -28,6 +29,7 @@ fn add_routes(edit router: http.Router<Text>, sender: Text) {
   technicians.add_routes(edit router)
   batches.add_routes(edit router)
   assets.add_routes(edit router)
+  lookup.add_routes(edit router)
   router.background(() => account_mail.send_codes(sender))
   router.health("/healthz", () => true)
 }
