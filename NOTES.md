@@ -20,3 +20,23 @@
 4. No number is ever issued twice.
 5. Only people whom the office manager invited get in, and only until the manager disables them.
 6. Another school's technician can't order or print my school's labels, or change its assets.
+
+## Other rules
+- A tag belongs for good to the school that ordered it. A technician belongs to one school, and one
+  who is moved loses the old school's batches and assets. Another school's get 404.
+- One person can order 20,000 tags in any 24 hours, and then gets 429, since numbers never come back.
+- A batch that needs more numbers than are left gets 409. A refused batch uses no numbers.
+- A sheet can be fetched any number of times, and that issues nothing.
+- A lookup ignores spaces around the tag. Anything but eight digits gets 400, with no suggestions.
+- Suggestions are in the order of their numbers. A tag that passes the check but wasn't issued gets
+  none, since no single slip leads to it.
+- A tag that's issued but has no asset yet is found, and suggested, with a null `asset`.
+- Recording an asset replaces all that was recorded under its tag. Each field has up to 200
+  characters. A tag that fails its check or wasn't issued gets 404.
+- A school's name is unique, and is one line of up to 100 characters, with no space at either end.
+  It can't start with =, +, - or @, which a spreadsheet that opened the sheet would run.
+- An invitation's code lasts seven days, and a reset's an hour. Each works once, and ends its
+  owner's sessions. A reset is mailed at most every ten minutes.
+- Inviting someone again before they accept replaces their code and their school. Afterward it gets
+  409.
+- A password has at least eight characters, and can't be a well-known one. A session lasts 30 days.

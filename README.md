@@ -1,2 +1,81 @@
 # Check-digit asset tags
-An HTTP service on Postgres that issues a school district's asset tags. SPEC.md describes it.
+An HTTP service on Postgres that issues a school district's asset tags in batches, hands each batch
+over as a CSV sheet for the label printer, and looks tags up. A tag is eight digits, the last of
+which is a Damm check digit. If a typed tag fails the check, the lookup suggests the issued tags
+that are one slip away.
+
+## Running it
+With Postgres 14 or later installed, this builds it and runs it on a development database:
+
+    stet build
+    export MANAGER_EMAIL=office@district.example MANAGER_PASSWORD='choose a long password'
+    MAIL_FROM=tags@district.example SMTP=log kit/bin/with-database tmp/main
+
+To deploy it, build with `stet release`, and give the program in out/ these settings.
+
+| Setting | |
+|-|-|
+| `DATABASE_URL` | The Postgres database. Several copies of the service can share it |
+| `MANAGER_EMAIL`, `MANAGER_PASSWORD` | The office manager's account, which is added the first time that the address is seen |
+| `MAIL_FROM` | The address that invitations and reset codes come from |
+| `SMTP` | The mail relay's HOST:PORT, or `log` to print the mails |
+| `SMTP_LOGIN` | user:password@HOST, if the relay needs a login |
+| `HOST`, `PORT`, `HOSTS` | Where it listens (127.0.0.1:8080 by default), and the names that it answers to |
+
+**After restoring a backup,** raise `tag_counter.next_serial` past the first seven digits of the
+highest label that was printed, before you start the service. It can't know of the batches that
+the backup lacks, and would issue their numbers again.
+
+## Using it
+    api=http://127.0.0.1:8080
+    token=$(curl -s $api/login --json '{"email": "office@district.example", "password": "choose a long password"}' |
+      sed 's/.*"token":"\([^"]*\)".*/\1/')
+    call() { curl -s -H "Authorization: Bearer $token" "$@"; }
+
+    call $api/schools --json '{"name": "Oak High"}'
+    call $api/technicians --json '{"email": "ann@oak.example", "school_id": 1}'
+    call $api/batches --json '{"school_id": 1, "count": 3}'
+    call $api/batches/1/sheet
+    call $api/assets/10000012 -X PUT --json '{"description": "Laptop", "location": "Room 12"}'
+    call "$api/lookup?tag=10000012"   # finds the laptop
+    call "$api/lookup?tag=10000021"   # suggests 10000012 and 10000020
+
+| Route | Who | |
+|-|-|-|
+| `POST /login` | Anyone | Takes `email` and `password`, and returns a bearer `token` |
+| `POST /forgot` | Anyone | Takes `email`, and mails a code if it has an account |
+| `POST /password` | Anyone | Takes an invitation's or a reset's `code`, and a new `password` |
+| `POST /logout` | Signed in | Ends the session |
+| `GET /lookup?tag=` | Signed in | Its `outcome` is `found` (with `tag`, `school` and `asset`), `not_issued`, or `mistyped` (with `suggestions`, each like a found tag) |
+| `GET /schools` | Signed in | Lists the schools |
+| `POST /batches` | The school | Takes `school_id` and a `count` of up to 1,000. Send an `Idempotency-Key` header, so that a retry doesn't order a second batch |
+| `GET /batches` | The school | Lists its batches, newest first |
+| `GET /batches/:id/sheet` | The school | The label sheet, with the columns `tag` and `school` |
+| `PUT /assets/:tag` | The school | Takes `description`, and optionally `serial_number` and `location` |
+| `POST /schools` | Manager | Takes `name` |
+| `POST /technicians` | Manager | Takes `email` and `school_id`, and mails an invitation |
+| `GET /technicians` | Manager | Lists them, as `invited`, `active` or `disabled` |
+| `PUT /technicians/:id/school` | Manager | Takes `school_id` |
+| `POST /technicians/:id/disable`, `/enable` | Manager | Ends or restores their access |
+| `GET /healthz` | Anyone | A readiness check |
+
+"The school" means its technicians and the manager. A list has up to 100 `items`, and a `next` to
+pass as `?after=` if there are more.
+
+## What's proved, and what's tested
+**Proved,** for every tag and every typed number:
+- Every tag that the program makes passes the Damm check, and is written as exactly its digits.
+- Changing one digit of a tag, or swapping two adjacent unequal digits, makes it fail the check.
+- The candidates for a mistyped number are exactly the valid tags that are one such slip from it.
+- The tags that are made for a batch have consecutive serial numbers from the one that's given, so
+  none repeats. Taking that number from the counter, and saving the tags, is only tested.
+
+**Checked by the database on every write:** no number is stored twice, a stored tag is never changed
+or deleted, and the counter never goes down.
+
+**Only tested:**
+- That the check's table is Damm's own. It's compared with published examples.
+- That a lookup suggests just those candidates that have been issued, and shows the right asset.
+- That batches take turns at the counter, through races, crashes and retries, and that a sheet has
+  its batch's tags.
+- Invitations, password resets, and who may use each route.
