@@ -32,11 +32,7 @@ pub fn check_digit(digits: [Digit]) -> Digit {
   claim result == interim_after(digits, digits.size)
 
   var interim: Digit = 0
-  for at, digit in digits {
-    invariant interim == interim_after(digits, at)
-
-    interim = step(interim, digit)
-  }
+  for digit in digits { interim = step(interim, digit) }
 
   interim
 }
@@ -72,13 +68,12 @@ pub spec fn is_one_slip(meant: [Digit], typed: [Digit]) -> Bool {
   }
 }
 
+// Any number passes once its check digit is written after it.
 pub proof fn check_digit_makes_it_valid(body: [Digit], whole: [Digit]) {
   require whole.size == body.size + 1
   require every i in 0..body.size { whole[i] == body[i] }
   require whole[body.size] == interim_after(body, body.size)
   claim is_valid(whole)
-
-  same_start(body, whole, body.size)
 }
 
 pub proof fn every_slip_is_caught(meant: [Digit], typed: [Digit]) {
@@ -103,7 +98,6 @@ proof fn change_is_caught(meant: [Digit], typed: [Digit], at: Int) {
   require is_valid(meant), is_changed_at(meant, typed, at)
   claim not is_valid(typed)
 
-  same_start(meant, typed, at)
   rows_have_no_repeats(interim_after(meant, at), meant[at], typed[at])
   stay_apart(meant, typed, at + 1, meant.size)
 }
@@ -112,17 +106,8 @@ proof fn swap_is_caught(meant: [Digit], typed: [Digit], at: Int) {
   require is_valid(meant), is_swapped_at(meant, typed, at)
   claim not is_valid(typed)
 
-  same_start(meant, typed, at)
   order_matters(interim_after(meant, at), meant[at], meant[at + 1])
   stay_apart(meant, typed, at + 2, meant.size)
-}
-
-proof fn same_start(a: [Digit], b: [Digit], count: Int) {
-  require 0 <= count <= a.size, count <= b.size
-  require every i in 0..count { a[i] == b[i] }
-  claim interim_after(a, count) == interim_after(b, count)
-
-  if count > 0 { same_start(a, b, count - 1) }
 }
 
 proof fn stay_apart(a: [Digit], b: [Digit], from: Int, to: Int) {

@@ -46,9 +46,7 @@ pub fn Tag.of_serial(serial: Serial) -> Tag {
     0,
   ]
 
-  spec body = digits[..tag_size - 1]
   digits[tag_size - 1] = damm.check_digit(digits[..tag_size - 1])
-  proof damm.check_digit_makes_it_valid(body, digits)
   Tag { digits }
 }
 

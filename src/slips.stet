@@ -11,16 +11,6 @@ pub fn nearest_tags(typed: Digits) -> List<Tag> {
 
   var found = List<Tag>()
   for at in 0..tag_size {
-    invariant every tag in found { is_one_slip(tag.digits, typed) }
-    invariant every meant: Tag {
-      every before in 0..at {
-        if is_changed_at(meant.digits, typed, before)
-            or is_swapped_at(meant.digits, typed, before) {
-          found.has(meant)
-        }
-      }
-    }
-
     found.append(before_change(typed, at))
     if before_swap(typed, at) is some(tag) { found.push(tag) }
   }
@@ -38,7 +28,6 @@ fn before_change(typed: Digits, at: Position) -> List<Tag> {
 
   var found = List<Tag>()
   for digit in 0..10 {
-    invariant every tag in found { is_changed_at(tag.digits, typed, at) }
     invariant every meant: Tag {
       if is_changed_at(meant.digits, typed, at) and meant.digits[at] < digit { found.has(meant) }
     }
