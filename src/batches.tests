@@ -1,9 +1,8 @@
 import keys { FakeKeys }
 import tasks
-import server/db { Db }
 import server/scenarios { day, kill, start, wait }
 import server/test_db
-import ./scenes { order, with_district }
+import ./scenes { order, refusal_of, with_district }
 
 with scenarios
 with Keys, KeyChecks = FakeKeys.with_keys([("DATABASE_URL", "".bytes)])
@@ -14,19 +13,6 @@ fn issued_numbers() -> List<Text> {
 
 fn first_numbers(count: Size) -> List<Text> {
   List.filled_by(count, i => "{Tag.of_serial(numbering.first_serial + i)}")
-}
-
-// Sends a statement that doesn't come from the server, and returns why it was refused, if it was.
-fn refusal_of(statement: sql.Statement) -> Text? {
-  with db.Pool = db.new_pool(), Db = test_db.of_scene() {
-    db.transaction(tx => tx.execute(statement)) catch e { return e.operator_message() }
-  }
-
-  none
-}
-
-fn is_refused_by(rule: Str, statement: sql.Statement) -> Bool {
-  refusal_of(statement) is some(why) and why.contains(rule)
 }
 
 test "each batch has the next numbers, whichever school it's for" {
@@ -112,30 +98,6 @@ test "one person's orders are limited for a day, and a refusal uses no numbers" 
     wait(day + 1m)
     start([])
     expect order(district.ann, district.oak, 1).status() == 201
-  })
-}
-
-test "the database itself refuses whatever could issue a number again" {
-  with_district(district => {
-    _ = order(district.ann, district.oak, 2)
-    expect is_refused_by(
-      "tag_pkey",
-      "insert into tag (number, batch_id) select '10000004', id from batch",
-    )
-    expect is_refused_by("tag_is_never_deleted", "delete from tag")
-    expect is_refused_by(
-      "tag_never_changes",
-      "update tag set number = '10000020' where number = '10000004'",
-    )
-    expect is_refused_by(
-      "counter_only_rises",
-      "update tag_counter set next_serial = next_serial - 1",
-    )
-    expect is_refused_by(
-      "tag_counter_pkey",
-      "insert into tag_counter (next_serial) values (1000000)",
-    )
-    expect refusal_of("update tag_counter set next_serial = next_serial + 1") is none
   })
 }
 

@@ -72,5 +72,38 @@ pub Migrations is db.Schema {
           location text)
         """,
     ),
+
+    // The database has its own Damm check, so that it covers every writer. It's written out digit
+    // by digit, since a loop takes several times as long.
+    db.step(
+      "create_is_tag",
+      """
+        create function damm_step(interim integer, number text, at integer) returns integer immutable
+          return (array[
+            [0, 3, 1, 7, 5, 9, 8, 6, 4, 2],
+            [7, 0, 9, 2, 1, 5, 4, 8, 6, 3],
+            [4, 2, 0, 6, 8, 7, 1, 3, 5, 9],
+            [1, 7, 5, 0, 9, 8, 3, 4, 2, 6],
+            [6, 1, 2, 3, 0, 4, 5, 9, 7, 8],
+            [3, 6, 7, 4, 2, 0, 9, 5, 8, 1],
+            [5, 8, 6, 9, 7, 2, 0, 1, 3, 4],
+            [8, 9, 4, 5, 3, 6, 2, 0, 1, 7],
+            [9, 4, 3, 8, 6, 1, 7, 2, 0, 5],
+            [2, 5, 8, 1, 4, 3, 6, 7, 9, 0]
+          ])[interim + 1][substr(number, at, 1)::integer + 1];
+
+        create function is_tag(n text) returns boolean immutable
+          return case when length(n) = 8 and n ~ '^[1-9][0-9]*$' then
+            damm_step(damm_step(damm_step(damm_step(damm_step(damm_step(damm_step(damm_step(
+              0, n, 1), n, 2), n, 3), n, 4), n, 5), n, 6), n, 7), n, 8) = 0
+          else false end
+        """,
+    ).ignorable(),
+    db.step(
+      "add_tag_passes_check",
+      "alter table tag add constraint tag_passes_check check (is_tag(number)) not valid",
+    ).ignorable(),
+    db.step("validate_tag_passes_check", "alter table tag validate constraint tag_passes_check")
+      .ignorable(),
   ]
 }

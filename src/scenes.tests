@@ -1,7 +1,8 @@
 // Helpers for the tests that run the real server beside an empty database, on a simulated network
 // and clock.
 import json
-import server/db { Schema }
+import sql
+import server/db { Db, Schema }
 import server/scenarios {
   Checkpoint, Reply, TestClient, anonymous, as_user, becomes_true, checkpoint, last_as_reply,
   mail_relay_address,
@@ -85,4 +86,13 @@ pub fn order(by: TestClient, school_id: Int, count: Int) -> Reply {
 
 pub fn record(by: TestClient, tag: Str, description: Str) -> Reply {
   by.put("/assets/{tag}", json.object().put("description", description).finish())
+}
+
+// Sends a statement that doesn't come from the server, and returns why it was refused, if it was.
+pub fn refusal_of(statement: sql.Statement) -> Text? {
+  with db.Pool = db.new_pool(), Db = test_db.of_scene() {
+    db.transaction(tx => tx.execute(statement)) catch e { return e.operator_message() }
+  }
+
+  none
 }

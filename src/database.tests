@@ -1,0 +1,65 @@
+// Tries the database's own rules, with statements that no route would send.
+import keys { FakeKeys }
+import sql
+import server/scenarios
+import server/test_db
+import ./numbering { Tag }
+import ./scenes { order, refusal_of, with_district, with_server }
+
+with scenarios
+with Keys, KeyChecks = FakeKeys.with_keys([("DATABASE_URL", "".bytes)])
+
+fn is_refused_by(rule: Str, statement: sql.Statement) -> Bool {
+  refusal_of(statement) is some(why) and why.contains(rule)
+}
+
+test "the database itself refuses whatever could issue a number again" {
+  with_district(district => {
+    _ = order(district.ann, district.oak, 2)
+    expect is_refused_by(
+      "tag_pkey",
+      "insert into tag (number, batch_id) select '10000004', id from batch",
+    )
+    expect is_refused_by("tag_is_never_deleted", "delete from tag")
+    expect is_refused_by(
+      "tag_never_changes",
+      "update tag set number = '10000020' where number = '10000004'",
+    )
+    expect is_refused_by(
+      "counter_only_rises",
+      "update tag_counter set next_serial = next_serial - 1",
+    )
+    expect is_refused_by(
+      "tag_counter_pkey",
+      "insert into tag_counter (next_serial) values (1000000)",
+    )
+    expect refusal_of("update tag_counter set next_serial = next_serial + 1") is none
+  })
+}
+
+test "a number that isn't a tag can't be stored" {
+  with_district(district => {
+    _ = order(district.ann, district.oak, 2)
+
+    // The first two fail the check, and the rest aren't eight digits that start with 1 to 9.
+    for number in [
+      "10000005", "10000021", "00000000", "5724", "100000040", "10000004\n", " 1000000", "",
+    ] {
+      expect is_refused_by(
+        "tag_passes_check",
+        "insert into tag (number, batch_id) select {number}, id from batch",
+      )
+    }
+  })
+}
+
+// Any three digits go through every cell of the table, so a slip in either copy of it shows.
+test "the database's check agrees with the program's" {
+  with_server(() => {
+    passing = test_db.rows("""
+      select n from generate_series(98760000, 98769999) n where is_tag(n::text) order by n
+      """)
+    expect passing.map(cells => copy cells[0] else "")
+      == List.filled_by(1_000, i => "{Tag.of_serial(9_876_000 + i)}")
+  })
+}
