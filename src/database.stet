@@ -78,24 +78,24 @@ pub Migrations is db.Schema {
     db.step(
       "create_is_tag",
       """
-        create function damm_step(interim integer, number text, at integer) returns integer immutable
-          return (array[
-            [0, 3, 1, 7, 5, 9, 8, 6, 4, 2],
-            [7, 0, 9, 2, 1, 5, 4, 8, 6, 3],
-            [4, 2, 0, 6, 8, 7, 1, 3, 5, 9],
-            [1, 7, 5, 0, 9, 8, 3, 4, 2, 6],
-            [6, 1, 2, 3, 0, 4, 5, 9, 7, 8],
-            [3, 6, 7, 4, 2, 0, 9, 5, 8, 1],
-            [5, 8, 6, 9, 7, 2, 0, 1, 3, 4],
-            [8, 9, 4, 5, 3, 6, 2, 0, 1, 7],
-            [9, 4, 3, 8, 6, 1, 7, 2, 0, 5],
-            [2, 5, 8, 1, 4, 3, 6, 7, 9, 0]
-          ])[interim + 1][substr(number, at, 1)::integer + 1];
+        create function damm_step(interim integer, number text, place integer) returns integer immutable
+          return get_byte(
+            '0317598642'
+            '7092154863'
+            '4206871359'
+            '1750983426'
+            '6123045978'
+            '3674209581'
+            '5869720134'
+            '8945362017'
+            '9438617205'
+            '2581436790',
+            interim * 10 + number::integer / place % 10) - ascii('0');
 
         create function is_tag(n text) returns boolean immutable
           return case when length(n) = 8 and n ~ '^[1-9][0-9]*$' then
-            damm_step(damm_step(damm_step(damm_step(damm_step(damm_step(damm_step(damm_step(
-              0, n, 1), n, 2), n, 3), n, 4), n, 5), n, 6), n, 7), n, 8) = 0
+            damm_step(damm_step(damm_step(damm_step(damm_step(damm_step(damm_step(damm_step(0,
+              n, 10000000), n, 1000000), n, 100000), n, 10000), n, 1000), n, 100), n, 10), n, 1) = 0
           else false end
         """,
     ).ignorable(),
