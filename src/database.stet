@@ -105,5 +105,10 @@ pub Migrations is db.Schema {
     ).ignorable(),
     db.step("validate_tag_passes_check", "alter table tag validate constraint tag_passes_check")
       .ignorable(),
+
+    // A tag's school is its batch's. The foreign key alone would let one statement delete a batch
+    // and put it back under another school.
+    db_rules.on_update("batch_never_changes", "batch", "false").ignorable(),
+    db_rules.on_delete("batch_is_never_deleted", "batch", "false").ignorable(),
   ]
 }

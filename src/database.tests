@@ -63,3 +63,22 @@ test "the database's check agrees with the program's" {
       == List.filled_by(1_000, i => "{Tag.of_serial(9_876_000 + i)}")
   })
 }
+
+test "nothing can hand a tag to another school" {
+  with_district(district => {
+    _ = order(district.ann, district.oak, 1)
+    elms = order(district.bo, district.elm, 1).int_at("id")
+    expect is_refused_by("batch_never_changes", "update batch set school_id = {district.elm}")
+    expect is_refused_by("tag_never_changes", "update tag set batch_id = {elms}")
+    expect is_refused_by("tag_batch_id_fkey", "delete from batch")
+    expect is_refused_by(
+      "batch_is_never_deleted",
+      """
+        with gone as (delete from batch returning *)
+        insert into batch (id, school_id, ordered_by, count, first_tag, last_tag)
+        select id, {district.elm}, ordered_by, count, first_tag, last_tag from gone
+        """,
+    )
+    expect district.bo.get("/lookup?tag=10000004").text_at("school.name") == "Oak"
+  })
+}
