@@ -110,5 +110,52 @@ pub Migrations is db.Schema {
     // and put it back under another school.
     db_rules.on_update("batch_never_changes", "batch", "false").ignorable(),
     db_rules.on_delete("batch_is_never_deleted", "batch", "false").ignorable(),
+
+    // A serial number has only one tag, so these three leave a batch with exactly the tags from its
+    // first to its last. They only look at inserts, since neither table's rows can change. A rule
+    // from db_rules would do some work for each tag, and nearly double a large order's time.
+    db.step(
+      "add_batch_has_no_gaps",
+      """
+        alter table batch add constraint batch_has_no_gaps
+          check (count = left(last_tag, 7)::integer - left(first_tag, 7)::integer + 1)
+        """,
+    ).ignorable(),
+    db.step(
+      "add_batch_matches_its_tags",
+      """
+        create function check_batch_against_tags() returns trigger language plpgsql as $$
+        begin
+          if (
+            select count(*) = new.count and min(number) = new.first_tag and max(number) = new.last_tag
+            from tag where batch_id = new.id
+          ) is not true then
+            raise check_violation using constraint = tg_name, message = 'the rows break ' || tg_name;
+          end if;
+          return null;
+        end $$;
+
+        create constraint trigger batch_matches_its_tags after insert on batch initially deferred
+          for each row execute function check_batch_against_tags()
+        """,
+    ).ignorable(),
+    db.step(
+      "add_tag_is_inside_its_batch",
+      """
+        create function check_tags_against_batch() returns trigger language plpgsql as $$
+        begin
+          if exists (
+            select from (select batch_id, min(number), max(number) from added group by batch_id) span
+            where (select min >= first_tag and max <= last_tag from batch where id = batch_id) is not true
+          ) then
+            raise check_violation using constraint = tg_name, message = 'the rows break ' || tg_name;
+          end if;
+          return null;
+        end $$;
+
+        create trigger tag_is_inside_its_batch after insert on tag referencing new table as added
+          for each statement execute function check_tags_against_batch()
+        """,
+    ).ignorable(),
   ]
 }

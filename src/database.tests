@@ -82,3 +82,36 @@ test "nothing can hand a tag to another school" {
     expect district.bo.get("/lookup?tag=10000004").text_at("school.name") == "Oak"
   })
 }
+
+// Saves a batch and its tags in one statement, as another program might, and raises the counter
+// past them.
+fn forged_batch(count: Int, first: Str, last: Str, numbers: [Str]) -> sql.Statement {
+  """
+    with raised as (update tag_counter set next_serial = 1000100),
+    added as (
+      insert into batch (school_id, ordered_by, count, first_tag, last_tag)
+      select school_id, id, {count}, {first}, {last} from technician limit 1 returning id)
+    insert into tag (number, batch_id) select unnest({numbers}::text[]), id from added
+    """
+}
+
+test "a batch's count, first tag and last tag have to be those of its stored tags" {
+  with_district(district => {
+    (a, b, c, d) = ("10000004", "10000012", "10000020", "10000036")
+    expect is_refused_by("tag_is_inside_its_batch", forged_batch(3, a, c, [a, b, d]))
+    expect is_refused_by("tag_is_inside_its_batch", forged_batch(3, b, d, [a, c, d]))
+    expect is_refused_by("batch_matches_its_tags", forged_batch(3, a, c, [a, c]))
+    expect is_refused_by("batch_matches_its_tags", forged_batch(3, a, c, []))
+    expect is_refused_by("batch_matches_its_tags", forged_batch(3, "10000000", c, [a, b, c]))
+    expect is_refused_by("batch_matches_its_tags", forged_batch(3, a, "10000029", [a, b, c]))
+    expect is_refused_by("batch_has_no_gaps", forged_batch(2, a, c, [a, c]))
+    expect refusal_of(forged_batch(3, a, c, [a, b, c])) is none
+
+    // Nor can a tag be slipped into a batch later.
+    expect is_refused_by(
+      "tag_is_inside_its_batch",
+      "insert into tag (number, batch_id) select {d}, id from batch",
+    )
+    expect order(district.ann, district.oak, 1).status() == 201
+  })
+}
