@@ -157,5 +157,23 @@ pub Migrations is db.Schema {
           for each statement execute function check_tags_against_batch()
         """,
     ).ignorable(),
+
+    // The counter only rises, so a tag that's below it once stays below it.
+    db.step(
+      "add_batch_is_below_counter",
+      """
+        create function check_batch_against_counter() returns trigger language plpgsql as $$
+        begin
+          if (select left(new.last_tag, 7)::integer < next_serial from tag_counter) is not true then
+            raise check_violation using constraint = tg_name, message = 'the rows break ' || tg_name;
+          end if;
+          return null;
+        end $$;
+
+        create constraint trigger batch_is_below_counter after insert on batch initially deferred
+          for each row execute function check_batch_against_counter()
+        """,
+    ).ignorable(),
+    db_rules.on_delete("counter_is_never_deleted", "tag_counter", "false").ignorable(),
   ]
 }

@@ -83,12 +83,10 @@ test "nothing can hand a tag to another school" {
   })
 }
 
-// Saves a batch and its tags in one statement, as another program might, and raises the counter
-// past them.
+// Saves a batch and its tags in one statement, as another program might.
 fn forged_batch(count: Int, first: Str, last: Str, numbers: [Str]) -> sql.Statement {
   """
-    with raised as (update tag_counter set next_serial = 1000100),
-    added as (
+    with added as (
       insert into batch (school_id, ordered_by, count, first_tag, last_tag)
       select school_id, id, {count}, {first}, {last} from technician limit 1 returning id)
     insert into tag (number, batch_id) select unnest({numbers}::text[]), id from added
@@ -97,6 +95,7 @@ fn forged_batch(count: Int, first: Str, last: Str, numbers: [Str]) -> sql.Statem
 
 test "a batch's count, first tag and last tag have to be those of its stored tags" {
   with_district(district => {
+    expect refusal_of("update tag_counter set next_serial = 1000100") is none
     (a, b, c, d) = ("10000004", "10000012", "10000020", "10000036")
     expect is_refused_by("tag_is_inside_its_batch", forged_batch(3, a, c, [a, b, d]))
     expect is_refused_by("tag_is_inside_its_batch", forged_batch(3, b, d, [a, c, d]))
@@ -113,5 +112,27 @@ test "a batch's count, first tag and last tag have to be those of its stored tag
       "insert into tag (number, batch_id) select {d}, id from batch",
     )
     expect order(district.ann, district.oak, 1).status() == 201
+  })
+}
+
+test "a tag can only be stored once the counter has passed it" {
+  with_district(district => {
+    batch = forged_batch(2, "10000004", "10000012", ["10000004", "10000012"])
+    expect is_refused_by("batch_is_below_counter", batch)
+    expect refusal_of("update tag_counter set next_serial = 1000001") is none
+    expect is_refused_by("batch_is_below_counter", batch)
+    expect refusal_of("update tag_counter set next_serial = 1000002") is none
+    expect refusal_of(batch) is none
+    expect order(district.ann, district.oak, 1).text_at("first_tag") == "10000020"
+  })
+}
+
+test "the counter can't be deleted, and so can't be started again" {
+  with_server(() => {
+    expect is_refused_by("counter_is_never_deleted", "delete from tag_counter")
+
+    // db_rules refuses this too, but doesn't name the rule.
+    expect refusal_of("truncate tag_counter") is not none
+    expect test_db.rows("select next_serial from tag_counter") == [[some("1000000")]]
   })
 }
