@@ -8,7 +8,8 @@ import server/row_ids { Id }
 import server/verbs { Verbs }
 import ./access { Schools }
 import ./assets { Asset, Detail }
-import ./numbering { Tag }
+import ./damm
+import ./numbering { Digits, Tag }
 import ./schools { School }
 import ./slips
 
@@ -26,13 +27,46 @@ type Outcome = found(Entry) | not_issued | mistyped(Mistyped)
 Outcome is Json { tag = :member("outcome") }
 
 fn look_up(user: SignedIn<Text>, typed: Typed) -> Outcome {
-  digits = error.check_field("tag", numbering.read_digits(typed.tag.trim()), "must be eight digits")
-  tag = Tag.checked(digits)
-    else return :mistyped(Mistyped { suggestions: issued_among(user, slips.nearest_tags(digits)) })
+  spec text = typed.tag.trim()
 
-  if issued_among(user, [tag]).first() is some(entry) { :found(entry) } else { :not_issued }
+  // Eight digits always get an answer, unless the database fails.
+  claim fails == (numbering.read_digits(text) is none or issued_among failed _)
+
+  claim every issued: List<EntryRow> {
+    if succeeds and database_holds(issued) {
+      numbering.read_digits(text) is some(digits) and is_right(result, digits, issued)
+    }
+  }
+
+  // If I slip as I type an issued tag, I'm not shown an asset as if it were mine, and the tag that
+  // I meant is suggested.
+  claim every issued: List<EntryRow> {
+    every meant in issued {
+      if succeeds
+          and database_holds(issued)
+          and numbering.read_digits(text) is some(digits)
+          and damm.is_one_slip(meant.number.digits, digits) {
+        result is :mistyped(mistyped)
+          and any entry in mistyped.suggestions { entry.tag == meant.number }
+      }
+    }
+  }
+
+  digits = error.check_field("tag", numbering.read_digits(typed.tag.trim()), "must be eight digits")
+  tag = Tag.checked(digits) else {
+    suggestions = issued_among(user, slips.nearest_tags(digits)).map(near => near.entry())
+    return :mistyped(Mistyped { suggestions })
+  }
+
+  // No tag is one slip from a number that passes the check.
+  prove every meant: Tag { not damm.is_one_slip(meant.digits, digits) } by {
+    if damm.is_one_slip(meant.digits, digits) { damm.every_slip_is_caught(meant.digits, digits) }
+  }
+
+  if issued_among(user, [tag]).first() is some(found) { :found(found.entry()) } else { :not_issued }
 }
 
+// An issued tag, with its school and whatever was recorded under it.
 data EntryRow is Row {
   number: Tag,
   school_id: Id<Schools>,
@@ -42,8 +76,8 @@ data EntryRow is Row {
   location: Detail?,
 }
 
-fn issued_among(user: SignedIn<Text>, tags: [Tag]) -> List<Entry> {
-  rows = db.all<EntryRow>("""
+fn issued_among(user: SignedIn<Text>, tags: [Tag]) -> List<EntryRow> {
+  db.all<EntryRow>("""
     select tag.number, school.id as school_id, school.name as school_name,
       asset.description, asset.serial_number, asset.location
     from {access.all_tags(user)}
@@ -52,11 +86,56 @@ fn issued_among(user: SignedIn<Text>, tags: [Tag]) -> List<Entry> {
     left join {access.all_assets(user)} on asset.number = tag.number
     where tag.number = any({tags}) order by tag.number
     """)
-  rows.map(found => Entry {
-    tag: found.number,
-    school: School { id: found.school_id, name: found.school_name },
-    asset: found.description.map(description => {
-      Asset { description, serial_number: found.serial_number, location: found.location }
+}
+
+fn EntryRow.entry(self) -> Entry {
+  claim shows(result, self)
+
+  Entry {
+    tag: @number,
+    school: School { id: @school_id, name: @school_name },
+    asset: @description.map(description => {
+      Asset { description, serial_number: @serial_number, location: @location }
     }),
-  })
+  }
+}
+
+// ## What a right answer is
+
+// A proof can't see what a statement does, so the claims suppose that the query gives just those
+// rows of `issued` whose tags it was asked for. That's only tested.
+spec fn database_holds(issued: [EntryRow]) -> Bool {
+  every issued_among(_, asked) returned rows {
+    (every row in rows { issued.has(row) and asked.has(row.number) }) and every row in issued {
+      if asked.has(row.number) { rows.has(row) }
+    }
+  }
+}
+
+spec fn is_right(outcome: Outcome, typed: Digits, issued: [EntryRow]) -> Bool {
+  match outcome {
+    :found(entry) => entry.tag.digits == typed and any row in issued { shows(entry, row) }
+    :not_issued => damm.is_valid(typed) and every row in issued { row.number.digits != typed }
+    :mistyped(mistyped) => not damm.is_valid(typed)
+      and (every entry in mistyped.suggestions {
+        damm.is_one_slip(entry.tag.digits, typed) and any row in issued { shows(entry, row) }
+      })
+      and every row in issued {
+        if damm.is_one_slip(row.number.digits, typed) {
+          any entry in mistyped.suggestions { shows(entry, row) }
+        }
+      }
+  }
+}
+
+spec fn shows(entry: Entry, row: EntryRow) -> Bool {
+  entry.tag == row.number
+    and entry.school.id == row.school_id
+    and entry.school.name == row.school_name
+    and match entry.asset {
+      none => row.description is none
+      some(asset) => row.description == some(asset.description)
+        and asset.serial_number == row.serial_number
+        and asset.location == row.location
+    }
 }

@@ -105,5 +105,9 @@ pub Tag is Shown {
 
 pub Tag is FromText {
   misfit = "must be eight digits that pass the check"
-  fn read(text: Str) -> Tag? { Tag.checked(try read_digits(text)) }
+  fn read(text: Str) -> Tag? {
+    claim every tag: Tag { (result == some(tag)) == spells(text, tag.digits) }
+
+    Tag.checked(try read_digits(text))
+  }
 }
