@@ -1,6 +1,9 @@
 # Notes
 
 ## Open questions
+- **Should the ten minutes between resets hold after a code is used?** Today they don't: someone who
+  has used their code can be mailed one more at once. A stranger can't cause that, so it can't fill
+  an inbox. It's how server/password_reset works, and closing it means sending the codes ourselves.
 - **Who may look a tag up?** SPEC.md says "someone". Here it's anyone who is signed in, at any
   school, so that stray equipment can be traced. The public can't, since tags count upward and
   would give away the whole inventory and where it's kept.
@@ -36,7 +39,10 @@
 - A school's name is unique, and is one line of up to 100 characters, with no space at either end.
   It can't start with =, +, - or @, which a spreadsheet that opened the sheet would run.
 - An invitation's code lasts seven days, and a reset's an hour. Each works once, and ends its
-  owner's sessions. A reset is mailed at most every ten minutes.
+  owner's sessions. A reset is mailed at most every ten minutes (see the first open question), and
+  its code replaces the last.
+- Asking for a reset before accepting an invitation mails a new one, unless it has run out.
 - Inviting someone again before they accept replaces their code and their school. Afterward it gets
   409.
-- A password has at least eight characters, and can't be a well-known one. A session lasts 30 days.
+- A password has at least eight characters, and can't be a well-known one. A session lasts 30 days
+  from its login, whether or not it's used.

@@ -94,10 +94,27 @@ test "one person's orders are limited for a day, and a refusal uses no numbers" 
     expect order(district.ann, district.oak, 1).status() == 201
     expect order(district.bo, district.elm, 1).text_at("first_tag").starts_with("1020000")
 
-    kill()
-    wait(day + 1m)
-    start([])
+    scenes.skip(day - 1m)
+    expect order(district.ann, district.oak, 1).status() == 429
+    wait(2m)
     expect order(district.ann, district.oak, 1).status() == 201
+  })
+}
+
+test "the limit counts any 24 hours, at any school, and holds against orders that race" {
+  set_time_limit(2m)
+  with_district(district => {
+    manager = district.manager
+    expect order(manager, district.oak, 1_000).status() == 201
+    scenes.skip(20h)
+    for _ in 0..18 { expect order(manager, district.elm, 1_000).status() == 201 }
+    racing = tasks.map_index(4, _ => order(manager, district.oak, 500).status())
+    expect racing.sorted() == [201, 201, 429, 429]
+
+    // Only the first order has left the 24 hours.
+    scenes.skip(4h + 1m)
+    expect order(manager, district.oak, 1_000).status() == 201
+    expect order(manager, district.oak, 1).status() == 429
   })
 }
 

@@ -4,8 +4,8 @@ import json
 import sql
 import server/db { Db, Schema }
 import server/scenarios {
-  Checkpoint, Reply, TestClient, anonymous, as_user, becomes_true, checkpoint, last_as_reply,
-  mail_relay_address,
+  Checkpoint, Reply, TestClient, anonymous, as_user, becomes_true, checkpoint, last_as_reply, kill,
+  mail_relay_address, start, wait,
 }
 import server/test_db
 import ./database
@@ -23,6 +23,13 @@ pub fn with_server(scene: fn()) {
     "SMTP={mail_relay_address("smtp")}",
   ]
   test_db.run(main.main, database.Migrations.steps, settings: settings, scene)
+}
+
+// Lets time pass with the server down, which is much quicker to simulate.
+pub fn skip(time: Duration) {
+  kill()
+  wait(time)
+  start([])
 }
 
 pub fn log_in(email: Str, typed: Str) -> Reply {

@@ -55,6 +55,36 @@ test "a second invitation replaces the first, and ends after a week" {
   })
 }
 
+test "an invitation still works just before its week is up" {
+  with_server(() => {
+    (manager, since) = (scenes.manager(), checkpoint())
+    _ = invite(manager, ann, add_school(manager, "Oak"))
+    code = mailed_code(since, ann)
+    scenes.skip(day * 7 - 1m)
+    expect choose_password(code, "password").status() == 400
+    expect choose_password(code, password).status() == 204
+  })
+}
+
+test "asking for a reset renews an invitation, but not one that has run out" {
+  with_server(() => {
+    manager = scenes.manager()
+    _ = invite(manager, ann, add_school(manager, "Oak"))
+    wait(1m)
+    scenes.skip(day * 6)
+    renewal = checkpoint()
+    expect scenes.forgot(ann).status() == 202
+    code = mailed_code(renewal, ann)
+
+    scenes.skip(day * 7 + 1m)
+    too_late = checkpoint()
+    expect scenes.forgot(ann).status() == 202
+    wait(1m)
+    expect too_late.outgoing_calls("MAIL").is_empty()
+    expect choose_password(code, password).status() == 403
+  })
+}
+
 test "an invitation outlasts a relay that's down and a crash" {
   with_server(() => {
     manager = scenes.manager()
