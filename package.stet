@@ -8,3 +8,10 @@ limits src/main.stet
   // One file says which rows a statement can reach.
   only src/access may use server/tables
   nobody may use db.unchecked
+
+  // An account only comes from the office manager's invitation, or from the operator's settings.
+  only src/technicians may use password_reset.invite
+  only src/main may use members.add_admin_from_env, members.add_admin_from_env_with
+  nobody may use members.sign_up, members.sign_up_and_log_in, members.sign_up_by_name
+  nobody may use members.sign_up_as_guest, members.sign_up_with_identity
+  nobody may use members.add_account, members.set_role, password_reset.invite_by_hand

@@ -23,6 +23,17 @@ import ./lookup
 import ./schools
 import ./technicians
 
+// Only the routes for getting in, and the readiness check, are open to the public.
+claim before http.Router.adds(_, route, _) {
+  route.entry is :credential | :maybe_staff | :staff
+    or route.text is "POST /login" | "POST /forgot" | "POST /password" | "GET /healthz"
+}
+
+// Only the office manager can use a route about technicians, or add a school.
+claim before http.Router.adds(_, route, _) {
+  if route.text.contains(" /technicians") or route.text == "POST /schools" { route.entry is :staff }
+}
+
 fn add_routes(edit router: http.Router<Text>, sender: Text) {
   accounts.add_routes(edit router)
   schools.add_routes(edit router)
