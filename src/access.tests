@@ -1,6 +1,7 @@
 import keys { FakeKeys }
 import server/access_test { Customer }
-import server/scenarios { checkpoint }
+import server/scenarios { anonymous, checkpoint }
+import server/two_worlds
 import ./scenes
 
 with scenarios
@@ -34,4 +35,38 @@ test "each route keeps schools apart, apart from the lookup and the list of scho
     :shared("GET /schools"),
     :shared("GET /lookup"),
   ])
+}
+
+test "the public can't tell which tags have been issued, or what they're on" {
+  set_time_limit(5m)
+  two_worlds.run(scenes.with_server, worlds => {
+    manager = scenes.manager()
+    oak = scenes.add_school(manager, "Oak")
+    _ = worlds.secretly(owner: manager, outsiders: [anonymous()], () => {
+      _ = scenes.order(manager, oak, 1)
+      scenes.record(manager, "10000004", "Laptop")
+    })
+
+    worlds.also_get(["/lookup?tag=10000004", "/lookup?tag=10000014", "/batches/1/sheet"])
+  })
+}
+
+test "neither the public nor a technician can tell that an address has an account" {
+  set_time_limit(5m)
+  two_worlds.run(scenes.with_server, worlds => {
+    (manager, email) = (scenes.manager(), "cy@oak.example")
+    oak = scenes.add_school(manager, "Oak")
+    ann = scenes.join(manager, "ann@oak.example", oak).client
+    _ = worlds.secretly(owner: manager, outsiders: [ann, anonymous()], () => {
+      since = checkpoint()
+      invited = scenes.invite(manager, email, oak)
+      _ = scenes.choose_password(scenes.mailed_code(since, email), scenes.password)
+      invited
+    })
+
+    for _ in 0..2 { _ = scenes.forgot(email) }
+    _ = scenes.log_in(email, "a wrong password")
+    _ = scenes.invite(ann, email, oak)
+    worlds.also_get(["/lookup?tag=10000004"])
+  })
 }
