@@ -1,6 +1,6 @@
 import keys { FakeKeys }
 import server/scenarios { TestClient, anonymous }
-import ./scenes { order, record, with_district }
+import ./scenes { District, order, record, with_district }
 
 with scenarios
 with Keys, KeyChecks = FakeKeys.with_keys([("DATABASE_URL", "".bytes)])
@@ -80,4 +80,101 @@ test "the suggestions are exactly the printed labels that are one slip away" {
       }
     }
   })
+}
+
+// ## The server against a plain list
+
+type Place = oak | elm
+type Few = Int where 0 <= it <= 5
+
+// Cy starts at Oak, and does everything but the manager's orders.
+type Action = order_as_manager(Place, Few) | order_as_cy(Place) | record_as_cy(Few) | move_cy(Place)
+type Actions = List<Action> where it.size <= 12
+
+data Label { tag: Text, school: Place, description: Text? }
+
+fn Label.as_json(self, district: District) -> Text {
+  name = if @school is :oak { "Oak" } else { "Elm" }
+  school = json.object().put("id", school_id(district, @school)).put("name", name).finish()
+  asset = match @description {
+    some(text) => "\{\"description\":\"{text}\",\"serial_number\":null,\"location\":null}"
+    none => "null"
+  }
+
+  "\"tag\":\"{@tag}\",\"school\":{school},\"asset\":{asset}"
+}
+
+fn school_id(district: District, place: Place) -> Int {
+  if place is :oak { district.oak } else { district.elm }
+}
+
+fn nth_tag(n: Int) -> Text { "{Tag.of_serial(1_000_000 + n)}" }
+
+fn issue(edit labels: List<Label>, school: Place, count: Int) {
+  for _ in 0..count {
+    labels.push(Label { tag: nth_tag(labels.size), school, description: none })
+  }
+}
+
+// The proof of the lookup takes its query on trust, so this compares whole replies.
+fn check_against_list(actions: [Action]) {
+  with_district(district => {
+    manager = district.manager
+    cy = scenes.join(manager, "cy@oak.example", district.oak)
+    var labels = List<Label>(), cys_school = Place.oak
+    for step, action in actions {
+      match action {
+        :order_as_manager(place, more) => {
+          expect order(manager, school_id(district, place), 1 + more).status() == 201
+          issue(edit labels, place, 1 + more)
+        }
+        :order_as_cy(place) => {
+          status = order(cy.client, school_id(district, place), 1).status()
+          expect status == if place == cys_school { 201 } else { 404 }
+          if place == cys_school { issue(edit labels, place, 1) }
+        }
+        :record_as_cy(n) => {
+          is_allowed = labels.get(n) is some(label) and label.school == cys_school
+          status = record(cy.client, nth_tag(n), "Drill {step}").status()
+          expect status == if is_allowed { 204 } else { 404 }
+          if is_allowed { labels[n].description = "Drill {step}" }
+        }
+        :move_cy(place) => {
+          to = json.object().put("school_id", school_id(district, place)).finish()
+          expect manager.put("/technicians/{cy.id}/school", to).status() == 204
+          cys_school = place
+        }
+      }
+    }
+
+    for n in 0..=labels.size {
+      expect cy.client.get("/lookup?tag={nth_tag(n)}").body == match labels.get(n) {
+        some(label) => "\{\"outcome\":\"found\",{label.as_json(district)}}"
+        none => `{"outcome":"not_issued"}`
+      }
+    }
+
+    for typed in ["10000002", "10000014", "10000040", "10000050", "01000020"] {
+      near = labels.filter(label => differ_by_one_slip(label.tag, typed))
+      suggestions = near.map(label => "\{{label.as_json(district)}}").join(",")
+      expect cy.client.get("/lookup?tag={typed}").body
+        == "\{\"outcome\":\"mistyped\",\"suggestions\":[{suggestions}]}"
+    }
+  })
+}
+
+test "after any orders, assets and moves, lookups agree with a plain list" (actions: Actions) {
+  set_time_limit(5m)
+  check_against_list(actions)
+}
+
+test "a technician who moves leaves their tags and assets with the old school" {
+  check_against_list([
+    :order_as_cy(:oak),
+    :record_as_cy(0),
+    :move_cy(:elm),
+    :record_as_cy(0),
+    :order_as_cy(:elm),
+    :record_as_cy(1),
+  ])
 }
