@@ -4,6 +4,8 @@
 - **Should the ten minutes between resets hold after a code is used?** Today they don't: someone who
   has used their code can be mailed one more at once. A stranger can't cause that, so it can't fill
   an inbox. It's how server/password_reset works, and closing it means sending the codes ourselves.
+- **How does an office manager leave?** SPEC.md doesn't say. A new `MANAGER_EMAIL` adds a second
+  manager, and the first stays in, since no route can disable a manager.
 - **Who may look a tag up?** SPEC.md says "someone". Here it's anyone who is signed in, at any
   school, so that stray equipment can be traced. The public can't, since tags count upward and
   would give away the whole inventory and where it's kept.

@@ -38,6 +38,19 @@ test "an asset needs a description, and a tag that was issued to the technician'
   })
 }
 
+test "each of an asset's fields has up to 200 characters" {
+  with_district(district => {
+    _ = order(district.ann, district.oak, 1)
+    for long in ["description", "serial_number", "location"] {
+      for (size, status) in [(200, 204), (201, 400)] {
+        var asset = Map<Text, Text>.of_pairs([("description", "Laptop")])
+        asset[long] = "é".repeat(size)
+        expect district.ann.put("/assets/10000004", json.encode(asset)).status() == status
+      }
+    }
+  })
+}
+
 test "when two people record one tag at once, it has one of their assets" {
   with_district(district => {
     _ = order(district.ann, district.oak, 1)

@@ -45,6 +45,18 @@ test "a technician orders and lists only their own school's batches" {
   })
 }
 
+test "batches are listed newest first, a hundred at a time" {
+  with_district(district => {
+    ids = List.filled_by(101, _ => order(district.ann, district.oak, 1).int_at("id"))
+    first = district.ann.get("/batches")
+    listed = List.filled_by(first.int_at("items.size"), i => first.int_at("items.{i}.id"))
+    expect listed == ids[1..].reversed()
+
+    rest = district.ann.get("/batches?after={first.text_at("next")}")
+    expect rest.int_at("items.size") == 1 and rest.int_at("items.0.id") == ids[0]
+  })
+}
+
 test "batches that are ordered at once share no number" {
   with_district(district => {
     replies = tasks.map_index(6, i => {
@@ -131,6 +143,7 @@ test "a sheet has a row for each of its batch's labels, and is the same each tim
     expect sheet.header("content-type") == "text/csv; charset=utf-8"
     expect sheet.header("content-disposition").contains("batch-{id}.csv")
     expect district.manager.get("/batches/{id}/sheet").body == sheet.body
+    expect order(district.ann, district.oak, 1).text_at("first_tag") == first_numbers(5)[4]
   })
 }
 

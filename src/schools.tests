@@ -24,12 +24,19 @@ test "a name that would spoil a label sheet is refused" {
       "=1+1",
       " =1+1",
       "@x",
+      "+1",
+      "-1",
+      "Oak ",
       "Oak\nHigh",
       "Oak\rHigh",
       "O\tH",
       "x".repeat(101),
     ] {
       expect manager.post("/schools", json.object().put("name", name).finish()).status() == 400
+    }
+
+    for name in ["A", "Oak-Elm @ 5 + 6 = K", "é".repeat(100)] {
+      expect manager.post("/schools", json.object().put("name", name).finish()).status() == 201
     }
   })
 }
