@@ -64,18 +64,44 @@ pass as `?after=` if there are more.
 
 ## What's proved, and what's tested
 **Proved,** for every tag and every typed number:
-- Every tag that the program makes passes the Damm check, and is written as exactly its digits.
+- Every tag that the program makes passes the Damm check, and is written and read as exactly its
+  digits.
 - Changing one digit of a tag, or swapping two adjacent unequal digits, makes it fail the check.
-- The candidates for a mistyped number are exactly the valid tags that are one such slip from it.
 - The tags that are made for a batch have consecutive serial numbers from the one that's given, so
   none repeats. Taking that number from the counter, and saving the tags, is only tested.
+- A lookup of eight digits gets an answer unless its query fails, and any other is refused.
+- A lookup's answer is right if its query's rows are. A number that passes the check is found just
+  if it has been issued. One that fails it gets as suggestions exactly the issued tags that are one
+  slip away, so the tag that was meant is among them. Each tag comes with its own row's school and
+  asset. The query itself, the order of the suggestions and the JSON are only tested.
 
-**Checked by the database on every write:** no number is stored twice, a stored tag is never changed
-or deleted, and the counter never goes down.
+**Proved,** for every route, including any that's added later:
+- Each asks for a sign-in, apart from `/login`, `/forgot`, `/password` and `/healthz`.
+- `POST /schools`, and each route under `/technicians`, asks for the manager. These two proofs stop at
+  what a route asks for. That the server library enforces it is only tested.
+
+**Checked by the database on every write,** whichever program sends it:
+- A stored tag is eight digits that pass the Damm check, and is below the counter.
+- No number is stored twice, and a tag is never changed or deleted. The counter never goes down, and
+  can't be deleted.
+- A batch has exactly the tags from its first to its last, and its count is how many those are.
+- A batch is never changed or deleted, so a tag stays with the school that it was ordered for.
+
+When these rules were added, the tags that were already stored were put through the Damm check, but
+weren't compared with their batches or the counter.
+
+**Checked by the compiler:** a statement gets each table from src/access.stet, only
+src/technicians.stet can invite someone, and nothing can call the library's ways to sign up.
 
 **Only tested:**
-- That the check's table is Damm's own. It's compared with published examples.
-- That a lookup suggests just those candidates that have been issued, and shows the right asset.
+- That the check's table is Damm's own. It's compared with published examples, and the database's
+  copy is compared with the program's.
+- That the lookup's query finds the issued tags, with the right school and asset. Whole replies are
+  compared with a plain list, after generated orders, assets and moves.
 - That batches take turns at the counter, through races, crashes and retries, and that a sheet has
   its batch's tags.
-- Invitations, password resets, and who may use each route.
+- That schools are kept apart, and that someone who's moved or disabled loses their access.
+- That no reply tells the public what has been issued, or tells the public or a technician which
+  addresses have accounts. How long a reply takes isn't compared.
+- Invitations, resets, sessions, passwords and the limit on orders. Each time limit is tried just
+  before and just after it runs out.
