@@ -69,7 +69,8 @@ pass as `?after=` if there are more.
 - Changing one digit of a tag, or swapping two adjacent unequal digits, makes it fail the check.
 - The tags that are made for a batch have consecutive serial numbers from the one that's given, so
   none repeats. Taking that number from the counter, and saving the tags, is only tested.
-- A lookup of eight digits gets an answer unless its query fails, and any other is refused.
+- A lookup of eight digits, with or without spaces around them, gets an answer unless its query
+  fails. Anything else is refused.
 - A lookup's answer is right if its query's rows are. A number that passes the check is found just
   if it has been issued. One that fails it gets as suggestions exactly the issued tags that are one
   slip away, so the tag that was meant is among them. Each tag comes with its own row's school and
