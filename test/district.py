@@ -1,22 +1,14 @@
 #!/usr/bin/env python3
 # Runs two copies of the built server on one database, and orders the largest batches from both at
-# once. It's given the program in PROGRAM, a free port in PORT and an empty database in DATABASE_URL.
+# once.
 import csv
-import http.client
 import io
-import json
-import os
-import re
-import socket
-import subprocess
-import time
 from concurrent.futures import ThreadPoolExecutor
 
-PORTS = [int(os.environ["PORT"]), int(os.environ["PORT"]) + 1]
-MANAGER = {"email": "office@district.example", "password": "the manager's password"}
+from service import MANAGER, PORTS, call, join, start, stop_all
+
 DAMM = """0317598642 7092154863 4206871359 1750983426 6123045978
           3674209581 5869720134 8945362017 9438617205 2581436790""".split()
-servers = []
 
 
 def passes(tag):
@@ -30,69 +22,6 @@ def slips(tag):
     changes = {tag[:i] + digit + tag[i + 1:] for i in range(8) for digit in "0123456789"}
     swaps = {tag[:i] + tag[i + 1] + tag[i] + tag[i + 2:] for i in range(7)}
     return (changes | swaps) - {tag}
-
-
-def wait_for(find, what):
-    deadline = time.monotonic() + 60
-    while not (found := find()):
-        assert time.monotonic() < deadline, f"gave up waiting for {what}"
-        time.sleep(0.05)
-    return found
-
-
-def is_listening(port):
-    with socket.socket() as probe:
-        return probe.connect_ex(("127.0.0.1", port)) == 0
-
-
-def start(port):
-    settings = {
-        "PORT": str(port),
-        "MANAGER_EMAIL": MANAGER["email"],
-        "MANAGER_PASSWORD": MANAGER["password"],
-        "MAIL_FROM": "tags@district.example",
-        "SMTP": "log",
-    }
-    with open("servers.log", "a") as log:
-        program = [os.environ["PROGRAM"]]
-        servers.append(subprocess.Popen(program, env=os.environ | settings, stdout=log, stderr=log))
-    wait_for(lambda: is_listening(port), "the server to listen")
-
-
-def stop_all():
-    while servers:
-        server = servers.pop()
-        server.kill()
-        server.wait()
-
-
-def call(status, method, path, token=None, body=None, port=PORTS[0]):
-    """Checks the reply's status, and returns its JSON or its text."""
-    headers = {"Content-Type": "application/json"}
-    if token:
-        headers["Authorization"] = f"Bearer {token}"
-    connection = http.client.HTTPConnection("127.0.0.1", port, timeout=60)
-    connection.request(method, path, None if body is None else json.dumps(body), headers)
-    reply = connection.getresponse()
-    text = reply.read().decode()
-    connection.close()
-    assert reply.status == status, (method, path, reply.status, text)
-    return json.loads(text) if "json" in reply.getheader("Content-Type", "") else text
-
-
-def join(manager, email, school_id):
-    """Invites a technician, who accepts with the code that was logged. Returns their token."""
-    seen = os.path.getsize("servers.log")
-    call(201, "POST", "/technicians", manager, {"email": email, "school_id": school_id})
-
-    def mailed():
-        with open("servers.log", "rb") as log:
-            return re.search(rb"Code: ([\w.-]+)", log.read()[seen:])
-
-    password = "a technician's password"
-    code = wait_for(mailed, "the invitation")[1].decode()
-    call(204, "POST", "/password", body={"code": code, "password": password})
-    return call(200, "POST", "/login", body={"email": email, "password": password})["token"]
 
 
 def labels(token, school, count, port):
