@@ -74,3 +74,9 @@ def join(manager, email, school_id):
     code = wait_for(mailed, "the invitation")[1].decode()
     call(204, "POST", "/password", body={"code": code, "password": password})
     return call(200, "POST", "/login", body={"email": email, "password": password})["token"]
+
+
+def sql(statements):
+    """Runs these on the database, and returns what they print."""
+    psql = ["psql", "-XAtq", "-v", "ON_ERROR_STOP=1", os.environ["DATABASE_URL"]]
+    return subprocess.run(psql, input=statements, stdout=subprocess.PIPE, text=True, check=True).stdout

@@ -1,0 +1,67 @@
+#!/usr/bin/env python3
+# Checks that a request's work doesn't grow with the inventory. It counts the rows that Postgres
+# reads, which doesn't depend on how fast the machine is.
+from service import MANAGER, PORTS, call, join, sql, start, stop_all, wait_for
+
+# Postgres plans a statement anew at its first few uses, and may then settle on another plan.
+REPEATS = 12
+
+
+def add_old_batches(school_id, count):
+    """Adds that many batches of ten tags, from last year. Every tag has an asset."""
+    sql(f"""
+        create function pg_temp.tag_of(serial bigint) returns text return (
+          select n::text from generate_series(serial * 10, serial * 10 + 9) n where is_tag(n::text));
+
+        with taken as (
+          update tag_counter set next_serial = next_serial + {count * 10}
+          returning next_serial - {count * 10} as first, next_serial - 1 as last),
+        batches as (
+          insert into batch (school_id, ordered_by, count, first_tag, last_tag, issued_at)
+          select {school_id}, (select min(id) from technician), 10,
+            pg_temp.tag_of(serial), pg_temp.tag_of(serial + 9), now() - interval '1 year'
+          from taken, generate_series(first, last, 10) serial
+          returning id, left(first_tag, 7)::bigint as first),
+        tags as (
+          insert into tag (number, batch_id)
+          select pg_temp.tag_of(serial), id from batches, generate_series(first, first + 9) serial
+          returning number)
+        insert into asset (number, description) select number, 'Laptop' from tags;
+
+        analyze tag, batch, asset, school, technician
+        """)
+
+
+def rows_read_so_far():
+    """A connection reports its counts as it ends, so this stops the server."""
+    stop_all()
+    others = """
+        select count(*) from pg_stat_activity
+        where datname = current_database() and usename = current_user and pid <> pg_backend_pid()
+        """
+    wait_for(lambda: int(sql(others)) == 0, "the server's connections to end")
+    return int(sql("""
+        select sum(seq_tup_read + idx_tup_fetch) from pg_stat_user_tables
+        where relname in ('batch', 'tag', 'asset')
+        """))
+
+
+def rows_read_by(*request):
+    before = rows_read_so_far()
+    start(PORTS[0])
+    for _ in range(REPEATS):
+        call(*request)
+    return (rows_read_so_far() - before) / REPEATS
+
+
+try:
+    start(PORTS[0])
+    manager = call(200, "POST", "/login", body=MANAGER)["token"]
+    oak = call(201, "POST", "/schools", manager, {"name": "Oak"})["id"]
+    ann = join(manager, "ann@oak.example", oak)
+    add_old_batches(oak, 5_000)
+
+    read = rows_read_by(204, "PUT", "/assets/10000004", ann, {"description": "Drill"})
+    assert 0 < read <= 100, f"recording one asset read {read:.0f} rows"
+finally:
+    stop_all()
