@@ -57,11 +57,35 @@ def rows_read_by(*request):
 try:
     start(PORTS[0])
     manager = call(200, "POST", "/login", body=MANAGER)["token"]
-    oak = call(201, "POST", "/schools", manager, {"name": "Oak"})["id"]
-    ann = join(manager, "ann@oak.example", oak)
+    oak, elm = (call(201, "POST", "/schools", manager, {"name": name})["id"] for name in ["Oak", "Elm"])
+    ann, bo = join(manager, "ann@oak.example", oak), join(manager, "bo@elm.example", elm)
+
+    # Elm's few batches are older than Oak's many.
+    add_old_batches(elm, 2)
     add_old_batches(oak, 5_000)
 
-    read = rows_read_by(204, "PUT", "/assets/10000004", ann, {"description": "Drill"})
-    assert 0 < read <= 100, f"recording one asset read {read:.0f} rows"
+    too_costly = []
+    for who, token, school in [("Ann", ann, oak), ("Bo", bo, elm), ("the manager", manager, oak)]:
+        batch, tag = sql(f"""
+            select id, first_tag from batch where school_id = {school} order by id limit 1
+            """).strip().split("|")
+        mistyped = tag[:7] + str((int(tag[7]) + 1) % 10)
+
+        # Each route that reaches the inventory, with how many things it shows or saves.
+        for things, status, method, path, body in [
+            (1, 204, "PUT", f"/assets/{tag}", {"description": "Drill"}),
+            (1, 200, "GET", f"/lookup?tag={tag}", None),
+            (15, 200, "GET", f"/lookup?tag={mistyped}", None),
+            (10, 200, "GET", f"/batches/{batch}/sheet", None),
+            (100, 200, "GET", "/batches", None),
+            (1, 201, "POST", "/batches", {"school_id": school, "count": 1}),
+            (100, 201, "POST", "/batches", {"school_id": school, "count": 100}),
+        ]:
+            read = rows_read_by(status, method, path, token, body)
+            assert read > 0, "Postgres isn't counting the rows that it reads"
+            if read > 90 + 10 * things:
+                too_costly.append(f"{method} {path} by {who} read {read:.0f} rows")
+
+    assert not too_costly, "\n".join(too_costly)
 finally:
     stop_all()
