@@ -66,25 +66,31 @@ pub fn batches_ordered_by(user: User) -> sql.Rows<Batches> {
 
 // ## What a technician may reach at their own school, and the office manager at any
 
+// Each rule starts from the row that's being tested, and follows its keys. They avoid `in` and
+// `exists`, which Postgres may answer on a write by first reading all of the school's rows.
+
 pub fn own_schools(user: User) -> sql.Rows<Schools> {
   if user.staff is not none { return Schools.rows().read_only() }
-  Schools.rows()
-    .where(
-      "id in (select technician.school_id from {Technicians.rows()} where technician.id = {user.caller.id})"
-    )
-    .read_only()
+  Schools.rows().where("id = (select technician.school_id from {own_placement(user)})").read_only()
 }
 
 pub fn own_batches(user: User) -> sql.Writable<Batches, sql.Everyone> {
-  Batches.rows().restrict_to("school_id in (select school.id from {own_schools(user)})")
+  if user.staff is not none { return Batches.rows() }
+  Batches.rows().restrict_to("school_id = (select technician.school_id from {own_placement(user)})")
 }
 
 pub fn own_tags(user: User) -> sql.Writable<Tags, sql.Everyone> {
-  Tags.rows().restrict_to("batch_id in (select batch.id from {own_batches(user)})")
+  Tags.rows()
+    .restrict_to("(select count(*) from {own_batches(user)} where batch.id = tag.batch_id) = 1")
 }
 
 pub fn own_assets(user: User) -> sql.Writable<Assets, sql.Everyone> {
-  Assets.rows().restrict_to("number in (select tag.number from {own_tags(user)})")
+  Assets.rows()
+    .restrict_to("(select count(*) from {own_tags(user)} where tag.number = asset.number) = 1")
+}
+
+fn own_placement(user: User) -> sql.Rows<Technicians> {
+  Technicians.rows().where("id = {user.caller.id}").read_only()
 }
 
 // ## What only the office manager may do
