@@ -10,6 +10,7 @@ import time
 
 PORTS = [int(os.environ["PORT"]), int(os.environ["PORT"]) + 1]
 MANAGER = {"email": "office@district.example", "password": "the manager's password"}
+PASSWORD = "a technician's password"
 servers = []
 
 
@@ -61,19 +62,29 @@ def call(status, method, path, token=None, body=None, port=PORTS[0]):
     return json.loads(text) if "json" in reply.getheader("Content-Type", "") else text
 
 
-def join(manager, email, school_id):
-    """Invites a technician, who accepts with the code that was logged. Returns their token."""
+def mailed_code(ask):
+    """Calls `ask`, and returns the code in the mail that's then logged."""
     seen = os.path.getsize("servers.log")
-    call(201, "POST", "/technicians", manager, {"email": email, "school_id": school_id})
+    ask()
 
     def mailed():
         with open("servers.log", "rb") as log:
             return re.search(rb"Code: ([\w.-]+)", log.read()[seen:])
 
-    password = "a technician's password"
-    code = wait_for(mailed, "the invitation")[1].decode()
-    call(204, "POST", "/password", body={"code": code, "password": password})
-    return call(200, "POST", "/login", body={"email": email, "password": password})["token"]
+    return wait_for(mailed, "the mail")[1].decode()
+
+
+def invite(manager, email, school_id):
+    """Returns the invitation's code."""
+    invitation = {"email": email, "school_id": school_id}
+    return mailed_code(lambda: call(201, "POST", "/technicians", manager, invitation))
+
+
+def join(manager, email, school_id):
+    """Invites a technician, who accepts and logs in. Returns their token."""
+    code = invite(manager, email, school_id)
+    call(204, "POST", "/password", body={"code": code, "password": PASSWORD})
+    return call(200, "POST", "/login", body={"email": email, "password": PASSWORD})["token"]
 
 
 def sql(statements):
