@@ -1,11 +1,12 @@
 #!/usr/bin/env python3
-# Restores a backup with the statements in README.md, as an operator would.
+# Restores a backup with the statements in README.md, as an operator would, and checks that nothing
+# which was used up after the backup can be used again.
 import os
 import re
 import subprocess
 from pathlib import Path
 
-from service import MANAGER, PORTS, call, join, mailed_code, sql, start, stop_all
+from service import MANAGER, PASSWORD, PORTS, call, invite, join, mailed_code, send, sql, start, stop_all
 
 
 def back_up():
@@ -18,20 +19,58 @@ def restore():
     subprocess.run(["pg_restore", "-d", os.environ["DATABASE_URL"], "backup"], check=True)
 
     readme = (Path(__file__).parent.parent / "README.md").read_text()
-    sql("\n".join(re.findall(r"^ +((?:update|select) .*;)$", readme, re.MULTILINE)))
+    statements = "\n".join(re.findall(r"^ +((?:update|select) .*;)$", readme, re.MULTILINE))
+    logged = re.findall(r"issued batch (\d+), with tags \d+ to (\d+)", Path("servers.log").read_text())
+    batch, tag = max(logged, key=lambda line: line[1], default=("0", "0"))
+    sql(statements.replace("LAST_BATCH", batch).replace("LAST_TAG", tag))
     start(PORTS[0])
+
+
+def log_in():
+    return call(200, "POST", "/login", body=MANAGER)["token"]
+
+
+def choose_password(code):
+    return send("POST", "/password", body={"code": code, "password": PASSWORD + " again"})[0]
 
 
 try:
     start(PORTS[0])
-    manager = call(200, "POST", "/login", body=MANAGER)["token"]
+    manager, logged_out = log_in(), log_in()
     oak = call(201, "POST", "/schools", manager, {"name": "Oak"})["id"]
-    join(manager, "ann@oak.example", oak)
+    ann, bo = join(manager, "ann@oak.example", oak), join(manager, "bo@oak.example", oak)
     reset = mailed_code(lambda: call(202, "POST", "/forgot", body={"email": "ann@oak.example"}))
+    accepted, withdrawn = invite(manager, "cy@oak.example", oak), invite(manager, "di@oak.example", oak)
+    order = {"school_id": oak, "count": 1000}
+    kept = call(201, "POST", "/batches", manager, order)
 
     back_up()
-    call(204, "POST", "/password", body={"code": reset, "password": "Ann's new password"})
+    call(204, "POST", "/logout", logged_out)
+    assert [choose_password(reset), choose_password(accepted)] == [204, 204]
+    for technician in call(200, "GET", "/technicians", manager)["items"]:
+        if technician["email"] in ["bo@oak.example", "di@oak.example"]:
+            call(204, "POST", f"/technicians/{technician['id']}/disable", manager)
+
+    # No label of these has been printed yet, though their sheets may have been fetched.
+    lost = [call(201, "POST", "/batches", manager, order) for _ in range(15)][-1]
+
     restore()
-    call(403, "POST", "/password", body={"code": reset, "password": "a thief's password"})
+    manager = log_in()
+    assert call(200, "GET", "/batches", manager)["items"] == [kept]
+    new = call(201, "POST", "/batches", manager, order)
+    is_back = {
+        "a session that was logged out": send("GET", "/schools", logged_out)[0] != 401,
+        "a session that a reset ended": send("GET", "/schools", ann)[0] != 401,
+        "a disabled technician's session": send("GET", "/schools", bo)[0] != 401,
+        "a used reset code": choose_password(reset) != 403,
+        "a used invitation": choose_password(accepted) != 403,
+        "a withdrawn invitation": choose_password(withdrawn) != 403,
+        "an issued tag": new["first_tag"] <= lost["last_tag"],
+        "a batch's id": new["id"] <= lost["id"],
+    }
+    assert not any(is_back.values()), [what for what in is_back if is_back[what]]
+
+    # Someone whose invitation the restore ended can be invited again.
+    join(manager, "cy@oak.example", oak)
 finally:
     stop_all()

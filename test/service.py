@@ -48,8 +48,8 @@ def stop_all():
         server.wait()
 
 
-def call(status, method, path, token=None, body=None, port=PORTS[0]):
-    """Checks the reply's status, and returns its JSON or its text."""
+def send(method, path, token=None, body=None, port=PORTS[0]):
+    """Returns the reply's status, and its JSON or its text."""
     headers = {"Content-Type": "application/json"}
     if token:
         headers["Authorization"] = f"Bearer {token}"
@@ -58,8 +58,14 @@ def call(status, method, path, token=None, body=None, port=PORTS[0]):
     reply = connection.getresponse()
     text = reply.read().decode()
     connection.close()
-    assert reply.status == status, (method, path, reply.status, text)
-    return json.loads(text) if "json" in reply.getheader("Content-Type", "") else text
+    return reply.status, json.loads(text) if "json" in reply.getheader("Content-Type", "") else text
+
+
+def call(status, method, path, token=None, body=None, port=PORTS[0]):
+    """Checks the reply's status, and returns its JSON or its text."""
+    got, reply = send(method, path, token, body, port)
+    assert got == status, (method, path, got, reply)
+    return reply
 
 
 def mailed_code(ask):
