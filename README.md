@@ -22,9 +22,24 @@ To deploy it, build with `stet release`, and give the program in out/ these sett
 | `SMTP_LOGIN` | user:password@HOST, if the relay needs a login |
 | `HOST`, `PORT`, `HOSTS` | Where it listens (127.0.0.1:8080 by default), and the names that it answers to |
 
-**After restoring a backup,** raise `tag_counter.next_serial` past the first seven digits of the
-highest label that was printed, before you start the service. It can't know of the batches that
-the backup lacks, and would issue their numbers again.
+### Restoring a backup
+Keep the service's log, which has a line for each order, such as `issued batch 7, with tags
+10000004 to 10000020`. After any restore, and before you start the service, run these statements.
+LAST_BATCH and LAST_TAG are the highest batch and tag in the log of any copy, here 7 and 10000020.
+
+    update st_origin set is_copy = true;
+    update tag_counter set next_serial = greatest(next_serial, LAST_TAG / 10 + 1) + 10000;
+    select setval('batch_id_seq', greatest(max(id), LAST_BATCH) + 100) from batch;
+
+The first ends every session and code, since the backup has some that were ended or used since.
+The others keep a tag or a batch's id from being given out again. They leave a gap, because the log
+can miss an order that was saved just as the service or the database failed. Check LAST_TAG first,
+since the counter can never be lowered.
+
+All else that was done after the backup is undone. So before you let technicians back in, disable
+and move them again, and invite again any who are listed as `invited`. Anyone who changed their
+password has the old one back, and should reset it. A label from a lost batch is looked up as
+`not_issued` and can't have an asset, so replace it.
 
 ## Using it
     api=http://127.0.0.1:8080
@@ -101,6 +116,8 @@ src/technicians.stet can invite someone, and nothing can call the library's ways
   compared with a plain list, after generated orders, assets and moves.
 - That batches take turns at the counter, through races, crashes and retries, and that a sheet has
   its batch's tags.
+- That the statements for restoring a backup keep sessions, codes and numbers from coming back.
+- That a request doesn't read the whole inventory.
 - That schools are kept apart, and that someone who's moved or disabled loses their access.
 - That no reply tells the public what has been issued, or tells the public or a technician which
   addresses have accounts. How long a reply takes isn't compared.

@@ -54,6 +54,9 @@ fn issue_batch(user: User, edit tx: Tx, order: Order) -> Created<Batch> {
     access.own_tags(user),
     tags.map(number => IssuedTag { number, batch_id: batch.id }),
   )
+
+  // After a restore, this is the only record of the batches that the backup lacks.
+  tx.log_after_commit("issued batch {batch.id}, with tags {batch.first_tag} to {batch.last_tag}")
   Created(batch)
 }
 
