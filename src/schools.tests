@@ -1,9 +1,13 @@
 import keys { FakeKeys }
-import server/scenarios { anonymous }
+import server/scenarios { Reply, TestClient, anonymous }
 import ./scenes { with_server }
 
 with scenarios
 with Keys, KeyChecks = FakeKeys.with_keys([("DATABASE_URL", "".bytes)])
+
+fn add(manager: TestClient, name: Str) -> Reply {
+  manager.post("/schools", json.object().put("name", name).finish())
+}
 
 test "the manager adds schools, each under its own name" {
   with_server(() => {
@@ -32,11 +36,19 @@ test "a name that would spoil a label sheet is refused" {
       "O\tH",
       "x".repeat(101),
     ] {
-      expect manager.post("/schools", json.object().put("name", name).finish()).status() == 400
+      expect add(manager, name).status() == 400
     }
 
     for name in ["A", "Oak-Elm @ 5 + 6 = K", "é".repeat(100)] {
-      expect manager.post("/schools", json.object().put("name", name).finish()).status() == 201
+      expect add(manager, name).status() == 201
     }
+  })
+}
+
+test "an accent that's typed another way doesn't make a second school" {
+  with_server(() => {
+    manager = scenes.manager()
+    expect add(manager, "\u{c9}cole").status() == 201
+    expect add(manager, "E\u{301}cole").status() == 409
   })
 }
