@@ -38,8 +38,10 @@
 - A tag that's issued but has no asset yet is found, and suggested, with a null `asset`.
 - Recording an asset replaces all that was recorded under its tag. Each field has up to 200
   characters. A tag that fails its check or wasn't issued gets 404.
-- A school's name is unique, and is one line of up to 100 characters, with no space at either end.
-  It can't start with =, +, - or @, which a spreadsheet that opened the sheet would run.
+- A school's name is one line of up to 100 characters, with something visible and no space at either
+  end. It can't start with =, +, - or @, which a spreadsheet that opened the sheet would run.
+- A new school gets 409 if its name differs from another's only in case, in the kind or number of
+  spaces, in invisible characters, or in how a letter or its accent is encoded.
 - An invitation's code lasts seven days, and a reset's an hour. Each works once, and ends its
   owner's sessions. A reset is mailed at most every ten minutes (see the first open question), and
   its code replaces the last.

@@ -6,6 +6,7 @@ import unicode
 import server/db { Page, Tx }
 import server/http { Created, SignedIn }
 import server/owned
+import server/row
 import server/row_ids { Id }
 import server/verbs { Verbs }
 import ./access { Manager, Schools }
@@ -25,18 +26,33 @@ fn is_safe_on_label(name: Str) -> Bool {
     and not ["=", "+", "-", "@"].any(sign => name.starts_with(sign))
 }
 
+// Names that read the same have the same key, however they were typed or pasted.
+fn name_key(name: Str) -> Text {
+  var visible = ""
+  for c in name.chars {
+    if not unicode.is_default_ignorable(c) { visible.push_char(c) }
+  }
+
+  unicode.name_key(unicode.words(unicode.nfkc(visible)).join(" "))
+}
+
 type Name = Text
-  where 1 <= it.char_count() <= 100 and is_safe_on_label(it),
+  where it.char_count() <= 100 and name_key(it) != "" and is_safe_on_label(it),
     "must be one line of 1 to 100 characters, with no space at either end and no =, +, - or @ first"
 
 data NewSchool is Json { name: Name }
 
 fn add_school(manager: Manager, edit tx: Tx, new: NewSchool) -> Created<School> {
-  added = tx.execute_one<School>("""
-    insert into {access.schools_for_manager(manager)} (name) values ({new.name})
-    on conflict (name) do nothing returning *
-    """)
-  Created(added else fail error.conflict("A school already has that name.", code: "name_taken"))
+  (schools, key) = (access.schools_for_manager(manager), name_key(new.name))
+  if tx.all<Text>("select name from {schools}").any(name => name_key(name) == key) {
+    fail error.conflict("A school already has that name.", code: "name_taken")
+  }
+
+  Created(
+    row.required(
+      tx.execute_one<School>("insert into {schools} (name) values ({new.name}) returning *")
+    )
+  )
 }
 
 fn list_schools(user: SignedIn<Text>, paging: owned.Wanted<100>) -> Page<School> {
