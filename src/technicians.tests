@@ -35,6 +35,23 @@ test "only the manager invites, and only a new address to a real school" {
   })
 }
 
+test "an address that can't be mailed isn't invited" {
+  with_server(() => {
+    manager = scenes.manager()
+    oak = add_school(manager, "Oak")
+    for email in [
+      "ann@oak-.example", "ann@-oak.example", "ann@oak.example-", "ann%bo@oak.example",
+    ] {
+      expect invite(manager, email, oak).status() == 400
+    }
+
+    expect manager.get("/technicians").int_at("items.size") == 0
+    for email in ["o'neil+tags@oak-high.example", "zoë@école.example"] {
+      expect invite(manager, email, oak).status() == 201
+    }
+  })
+}
+
 test "a second invitation replaces the first, and ends after a week" {
   with_server(() => {
     (manager, since) = (scenes.manager(), checkpoint())
