@@ -1,6 +1,7 @@
 // The office manager invites technicians, each to one school, and decides how long they stay.
 import error
 import json { Json }
+import smtp
 import sql { Row }
 import server/db { Page, Tx }
 import server/http { Created }
@@ -30,6 +31,12 @@ data Placement is Json, Row { id: Id<Technicians>, school_id: Id<Schools> }
 // replaces their code and their school.
 fn invite_technician(manager: Manager, edit tx: Tx, invitation: Invitation) -> Created<Placement> {
   school = error.found(tx.find<School>(access.schools_for_manager(manager), invitation.school_id))
+
+  // Accounts allow some addresses that the mailer would drop, with only a warning in the log.
+  if smtp.Address.parse_international(invitation.email) is none {
+    fail error.bad_request("No mail can be sent to that address.", code: "bad_name")
+  }
+
   member = password_reset.invite(edit tx, invitation.email, members.as_staff(manager), accounts)
   Created(row.required(tx.execute_one<Placement>("""
     insert into {access.technicians_for_manager(manager)} (id, school_id)
