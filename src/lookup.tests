@@ -35,6 +35,18 @@ test "a tag that passes the check but wasn't issued gets no suggestions" {
   })
 }
 
+test "any kind of space around a tag is ignored" {
+  with_district(district => {
+    _ = order(district.ann, district.oak, 1)
+    for space in ["\t", "\r\n", "\u{a0}", "\u{202f}", "\u{3000}"] {
+      around = space.percent_encode()
+      expect district.ann.get("/lookup?tag={around}10000004{around}").contains(`"outcome":"found"`)
+      expect suggested(district.ann, "{around}10000014{around}") == ["10000004"]
+      expect district.ann.get("/lookup?tag=1000{around}0004").status() == 400
+    }
+  })
+}
+
 test "anything but eight digits is refused" {
   with_district(district => {
     for typed in ["", "1000000", "100000040", "1000000x", "1000%200004"] {
