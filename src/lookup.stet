@@ -2,6 +2,7 @@
 import error
 import json { Json }
 import sql { Row }
+import unicode
 import server/db
 import server/http { SignedIn }
 import server/row_ids { Id }
@@ -27,7 +28,7 @@ type Outcome = found(Entry) | not_issued | mistyped(Mistyped)
 Outcome is Json { tag = :member("outcome") }
 
 fn look_up(user: SignedIn<Text>, typed: Typed) -> Outcome {
-  spec text = typed.tag.trim()
+  spec text = unicode.trim(typed.tag)
 
   // Eight digits always get an answer, unless the database fails.
   claim fails == (numbering.read_digits(text) is none or issued_among failed _)
@@ -52,7 +53,8 @@ fn look_up(user: SignedIn<Text>, typed: Typed) -> Outcome {
     }
   }
 
-  digits = error.check_field("tag", numbering.read_digits(typed.tag.trim()), "must be eight digits")
+  digits =
+    error.check_field("tag", numbering.read_digits(unicode.trim(typed.tag)), "must be eight digits")
   tag = Tag.checked(digits) else {
     suggestions = issued_among(user, slips.nearest_tags(digits)).map(near => near.entry())
     return :mistyped(Mistyped { suggestions })
