@@ -35,6 +35,14 @@ test "a session lasts 30 days from its login, whether or not it's used" {
   })
 }
 
+test "a person's 21st session ends the one that they used least recently" {
+  with_server(() => {
+    (idle, others) = (scenes.manager(), List.filled_by(20, _ => scenes.manager()))
+    expect idle.get("/schools").status() == 401
+    expect others.all(client => client.get("/schools").status() == 200)
+  })
+}
+
 // Asks for a reset of the manager's password, and returns the code that's mailed.
 fn reset_code() -> Text {
   since = checkpoint()

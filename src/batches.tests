@@ -84,6 +84,17 @@ test "whatever fails, an order that's sent again is issued once" {
   })
 }
 
+test "an order's idempotency key lasts a day" {
+  with_district(district => {
+    ann = district.ann.with_header("idempotency-key", "first")
+    expect order(ann, district.oak, 1).text_at("first_tag") == "10000004"
+    scenes.skip(day - 1m)
+    expect order(ann, district.oak, 1).text_at("first_tag") == "10000004"
+    wait(2m)
+    expect order(ann, district.oak, 1).text_at("first_tag") == "10000012"
+  })
+}
+
 test "the last numbers are issued, and then no more" {
   with_district(district => {
     expect refusal_of("update tag_counter set next_serial = 9999998") is none

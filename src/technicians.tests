@@ -150,6 +150,25 @@ test "disabling someone withdraws their invitation" {
   })
 }
 
+test "someone whose invitation was withdrawn has to be enabled, and then invited again" {
+  with_server(() => {
+    (manager, since) = (scenes.manager(), checkpoint())
+    oak = add_school(manager, "Oak")
+    id = invite(manager, ann, oak).text_at("id")
+    code = mailed_code(since, ann)
+    expect manager.post("/technicians/{id}/disable", "").status() == 204
+    expect invite(manager, ann, oak).status() == 409
+    expect manager.post("/technicians/{id}/enable", "").status() == 204
+    expect choose_password(code, password).status() == 403
+
+    later = checkpoint()
+    expect scenes.forgot(ann).status() == 202
+    wait(1m)
+    expect later.outgoing_calls("MAIL").is_empty()
+    expect scenes.join(manager, ann, oak).id == id
+  })
+}
+
 test "only the manager lists technicians, and moves them between schools" {
   with_server(() => {
     manager = scenes.manager()
