@@ -1,11 +1,20 @@
 # Notes
 
 ## Open questions
-- **Should the ten minutes between resets hold after a code is used?** Today they don't: someone who
-  has used their code can be mailed one more at once. A stranger can't cause that, so it can't fill
-  an inbox. It's how server/password_reset works, and closing it means sending the codes ourselves.
 - **How does an office manager leave?** SPEC.md doesn't say. A new `MANAGER_EMAIL` adds a second
-  manager, and the first stays in, since no route can disable a manager.
+  manager, and the first keeps every power, such as inviting people, since no route can disable a
+  manager. To shut them out today, take over their mailbox and reset their password. A
+  technician's address can't be made the manager's: the service starts, and only logs a warning.
+  The alternative is that each start disables every manager but `MANAGER_EMAIL`. There could then
+  be only one, and a mistyped setting would shut them out.
+- **Are ten minutes between resets the right limit?** Someone who has used their code can be mailed
+  one more at once. A stranger can't cause that, but can have anyone mailed every ten minutes. Each
+  such mail replaces that person's code, and renews an invitation that's still open. It's how
+  server/password_reset works, and closing the first gap means sending the codes ourselves.
+- **Did anyone write tags by direct SQL before the database checked them?** Those weren't compared
+  with their batches or the counter. A stray one shows on its batch's sheet. If it's above the
+  counter, each order that reaches it gets 409 until the counter is raised. The alternative is a
+  migration that compares them, and keeps the service from starting if one is wrong.
 - **Who may look a tag up?** SPEC.md says "someone". Here it's anyone who is signed in, at any
   school, so that stray equipment can be traced. The public can't, since tags count upward and
   would give away the whole inventory and where it's kept.
@@ -31,8 +40,10 @@
   who is moved loses the old school's batches and assets. Another school's get 404.
 - One person can order 20,000 tags in any 24 hours, and then gets 429, since numbers never come back.
 - A batch that needs more numbers than are left gets 409. A refused batch uses no numbers.
+- An `Idempotency-Key` lasts a day. After that, the same order issues a second batch.
 - A sheet can be fetched any number of times, and that issues nothing.
-- A lookup ignores spaces around the tag. Anything but eight digits gets 400, with no suggestions.
+- A lookup ignores any kind of space around the tag. Anything but eight digits gets 400, with no
+  suggestions.
 - Suggestions are in the order of their numbers. A tag that passes the check but wasn't issued gets
   none, since no single slip leads to it.
 - A tag that's issued but has no asset yet is found, and suggested, with a null `asset`.
@@ -43,10 +54,13 @@
 - A new school gets 409 if its name differs from another's only in case, in the kind or number of
   spaces, in invisible characters, or in how a letter or its accent is encoded.
 - An invitation's code lasts seven days, and a reset's an hour. Each works once, and ends its
-  owner's sessions. A reset is mailed at most every ten minutes (see the first open question), and
+  owner's sessions. A reset is mailed at most every ten minutes (see the open questions), and
   its code replaces the last.
 - Asking for a reset before accepting an invitation mails a new one, unless it has run out.
 - Inviting someone again before they accept replaces their code and their school. Afterward it gets
-  409.
+  409. So does inviting someone who's disabled.
+- Disabling someone withdraws their invitation, so once they're enabled they need a new one.
+- Inviting an address that no mail could be sent to, such as ann@oak-.example, gets 400.
 - A password has at least eight characters, and can't be a well-known one. A session lasts 30 days
-  from its login, whether or not it's used.
+  from its login, whether or not it's used. But a person has at most 20, and one more ends the one
+  that they used least recently.

@@ -21,6 +21,7 @@ To deploy it, build with `stet release`, and give the program in out/ these sett
 | `SMTP` | The mail relay's HOST:PORT, or `log` to print the mails |
 | `SMTP_LOGIN` | user:password@HOST, if the relay needs a login |
 | `HOST`, `PORT`, `HOSTS` | Where it listens (127.0.0.1:8080 by default), and the names that it answers to |
+| `STET_BEHIND_PROXY` | `https` or `http`, if it's behind a proxy. Without it, everyone shares one address's limits, such as 60 resets an hour |
 
 ### Restoring a backup
 Keep the service's log, which has a line for each order, such as `issued batch 7, with tags
@@ -85,7 +86,7 @@ pass as `?after=` if there are more.
 - The tags that are made for a batch have consecutive serial numbers from the one that's given, so
   none repeats. Taking that number from the counter, and saving the tags, is only tested.
 - A lookup of eight digits, with or without spaces around them, gets an answer unless its query
-  fails. Anything else is refused.
+  fails. Anything else is refused. Which characters count as spaces is only tested.
 - A lookup's answer is right if its query's rows are. A number that passes the check is found just
   if it has been issued. One that fails it gets as suggestions exactly the issued tags that are one
   slip away, so the tag that was meant is among them. Each tag comes with its own row's school and
@@ -94,7 +95,8 @@ pass as `?after=` if there are more.
 **Proved,** for every route, including any that's added later:
 - Each asks for a sign-in, apart from `/login`, `/forgot`, `/password` and `/healthz`.
 - `POST /schools`, and each route under `/technicians`, asks for the manager. These two proofs stop at
-  what a route asks for. That the server library enforces it is only tested.
+  what a route asks for. That the server library enforces it, and that it doesn't take a technician
+  for the manager, is only tested.
 
 **Checked by the database on every write,** whichever program sends it:
 - A stored tag is eight digits that pass the Damm check, and is below the counter.
@@ -104,7 +106,7 @@ pass as `?after=` if there are more.
 - A batch is never changed or deleted, so a tag stays with the school that it was ordered for.
 
 When these rules were added, the tags that were already stored were put through the Damm check, but
-weren't compared with their batches or the counter.
+weren't compared with their batches or the counter (see the open questions in NOTES.md).
 
 **Checked by the compiler:** a statement gets each table from src/access.stet, only
 src/technicians.stet can invite someone, and nothing can call the library's ways to sign up.
