@@ -1,0 +1,116 @@
+import keys { FakeKeys }
+import server/scenarios { TestClient, checkpoint, start, wait }
+import ./scenes { choose_password, log_in, manager_email, manager_password, signed_in, with_server }
+
+with scenarios
+with Keys, KeyChecks = FakeKeys.with_keys([("DATABASE_URL", "".bytes)])
+
+const new_email: Str = "new@district.example"
+const new_password: Str = "another long password"
+
+// An empty setting counts as unset.
+fn start_with(email: Str, password: Str) {
+  start(["MANAGER_EMAIL={email}", "MANAGER_PASSWORD={password}"])
+}
+
+// The first manager, who was signed in and had a reset code when the office was handed over.
+data Former { id: Text, client: TestClient, code: Text }
+
+// Oak has three tags. Ann works there and is signed in, and Bo has an open invitation.
+data Handover { former: Former, successor: TestClient, oak: Int, ann: TestClient, bo_code: Text }
+
+fn after_handover(scene: fn(Handover)) {
+  with_server(() => {
+    (client, since) = (scenes.manager(), checkpoint())
+    oak = scenes.add_school(client, "Oak High")
+    expect scenes.order(client, oak, 3).status() == 201
+    ann = scenes.join(client, "ann@oak.example", oak).client
+    expect scenes.invite(client, "bo@oak.example", oak).status() == 201
+    bo_code = scenes.mailed_code(since, "bo@oak.example")
+    expect scenes.forgot(manager_email).status() == 202
+    code = scenes.mailed_code(since, manager_email)
+    former = Former { id: log_in(manager_email, manager_password).text_at("id"), client, code }
+
+    start_with(new_email, new_password)
+    scene(Handover { former, successor: signed_in(new_email, new_password), oak, ann, bo_code })
+  })
+}
+
+test "a handover ends the former manager's session, login and code" {
+  after_handover(handover => {
+    former = handover.former
+    expect scenes.invite(former.client, "outsider@else.example", handover.oak).status() == 401
+    expect scenes.order(former.client, handover.oak, 1).status() == 401
+    expect former.client.get("/lookup?tag=10000012").status() == 401
+    expect log_in(manager_email, manager_password).status() == 403
+    expect choose_password(former.code, "a brand new password").status() == 403
+
+    scenes.skip(11m)  // Any sooner, and the limit on resets would stop the mail too.
+    since = checkpoint()
+    expect scenes.forgot(manager_email).status() == 202
+    wait(1m)
+    expect since.outgoing_calls("MAIL").is_empty()
+  })
+}
+
+test "a handover leaves the tags, the technicians and their invitations as they were" {
+  after_handover(handover => {
+    listed = handover.successor.get("/technicians")
+    technicians = List.filled_by(listed.int_at("items.size"), i => {
+      "{listed.text_at("items.{i}.email")} is {listed.text_at("items.{i}.status")}"
+    })
+
+    expect technicians.sorted() == ["ann@oak.example is active", "bo@oak.example is invited"]
+    expect handover.ann.get("/lookup?tag=10000012").text_at("outcome") == "found"
+    expect choose_password(handover.bo_code, scenes.password).status() == 204
+
+    batch = scenes.order(handover.successor, handover.oak, 2)
+    expect batch.text_at("first_tag") == "10000036" and batch.text_at("last_tag") == "10000048"
+  })
+}
+
+test "no route lets a former manager back in" {
+  after_handover(handover => {
+    (successor, path) = (handover.successor, "/technicians/{handover.former.id}")
+    expect scenes.invite(successor, manager_email, handover.oak).status() == 409
+    expect successor.post("{path}/enable", "").status() == 403
+    expect successor.put("{path}/school", "\{\"school_id\": {handover.oak}}").status() == 404
+    expect log_in(manager_email, manager_password).status() == 403
+  })
+}
+
+test "naming the present manager, or nobody, changes nothing" {
+  after_handover(handover => {
+    for email in ["", "NEW@district.example"] {
+      start_with(email, "some other password")
+      expect handover.successor.get("/technicians").status() == 200
+      expect handover.ann.get("/technicians").status() == 403
+      expect log_in(new_email, new_password).status() == 200
+      expect log_in(new_email, "some other password").status() == 401
+      expect log_in(manager_email, manager_password).status() == 403
+    }
+  })
+}
+
+test "a former manager who's named again has their password back, but no session or code" {
+  after_handover(handover => {
+    start_with(manager_email, "")
+    expect scenes.manager().get("/technicians").status() == 200
+    expect handover.former.client.get("/technicians").status() == 401
+    expect choose_password(handover.former.code, "a brand new password").status() == 403
+    expect handover.successor.get("/technicians").status() == 401
+    expect log_in(new_email, new_password).status() == 403
+  })
+}
+
+test "a start shuts out a manager whom an earlier version left behind, if it names another" {
+  after_handover(handover => {
+    // Earlier versions added a manager, and disabled nobody.
+    expect scenes.refusal_of("update st_member set disabled = false") is none
+    managers = [scenes.manager(), handover.successor]
+    start_with("", "")
+    expect managers.map(client => client.get("/technicians").status()) == [200, 200]
+    start_with(new_email, "")
+    expect managers.map(client => client.get("/technicians").status()) == [401, 200]
+  })
+}
