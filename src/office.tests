@@ -1,17 +1,14 @@
 import keys { FakeKeys }
-import server/scenarios { TestClient, checkpoint, start, wait }
-import ./scenes { choose_password, log_in, manager_email, manager_password, signed_in, with_server }
+import server/scenarios { TestClient, anonymous, checkpoint, fill_in_path, served_routes, wait }
+import ./scenes {
+  choose_password, log_in, manager_email, manager_password, signed_in, start_with, with_server,
+}
 
 with scenarios
 with Keys, KeyChecks = FakeKeys.with_keys([("DATABASE_URL", "".bytes)])
 
 const new_email: Str = "new@district.example"
 const new_password: Str = "another long password"
-
-// An empty setting counts as unset.
-fn start_with(email: Str, password: Str) {
-  start(["MANAGER_EMAIL={email}", "MANAGER_PASSWORD={password}"])
-}
 
 // The first manager, who was signed in and had a reset code when the office was handed over.
 data Former { id: Text, client: TestClient, code: Text }
@@ -112,5 +109,19 @@ test "a start shuts out a manager whom an earlier version left behind, if it nam
     expect managers.map(client => client.get("/technicians").status()) == [200, 200]
     start_with(new_email, "")
     expect managers.map(client => client.get("/technicians").status()) == [401, 200]
+  })
+}
+
+test "each route answers a former manager as it does the public" {
+  after_handover(handover => {
+    routes = served_routes()
+    expect routes.has(("POST", "/technicians"))
+    for (method, pattern) in routes {
+      for path in fill_in_path(pattern, ["1", "10000012", handover.former.id]) {
+        (theirs, public) =
+          (handover.former.client.call(method, path, ""), anonymous().call(method, path, ""))
+        expect theirs.status() == public.status()
+      }
+    }
   })
 }

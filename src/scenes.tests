@@ -32,6 +32,11 @@ pub fn skip(time: Duration) {
   start([])
 }
 
+// An empty setting counts as unset.
+pub fn start_with(email: Str, typed: Str) {
+  start(["MANAGER_EMAIL={email}", "MANAGER_PASSWORD={typed}"])
+}
+
 pub fn log_in(email: Str, typed: Str) -> Reply {
   anonymous().post("/login", json.object().put("email", email).put("password", typed).finish())
 }
