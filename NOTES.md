@@ -1,12 +1,6 @@
 # Notes
 
 ## Open questions
-- **How does an office manager leave?** SPEC.md doesn't say. A new `MANAGER_EMAIL` adds a second
-  manager, and the first keeps every power, such as inviting people, since no route can disable a
-  manager. To shut them out today, take over their mailbox and reset their password. A
-  technician's address can't be made the manager's: the service starts, and only logs a warning.
-  The alternative is that each start disables every manager but `MANAGER_EMAIL`. There could then
-  be only one, and a mistyped setting would shut them out.
 - **Are ten minutes between resets the right limit?** Someone who has used their code can be mailed
   one more at once. A stranger can't cause that, but can have anyone mailed every ten minutes. Each
   such mail replaces that person's code, and renews an invitation that's still open. It's how
@@ -34,8 +28,15 @@
 4. No number is ever issued twice.
 5. Only people whom the office manager invited get in, and only until the manager disables them.
 6. Another school's technician can't order or print my school's labels, or change its assets.
+7. Once the office is handed over, the former manager can do nothing that the public can't.
+8. A start never leaves the district with no manager when it had one, even if it's refused, is cut
+   short, or runs at the same time as another copy's.
 
 ## Other rules
+- A former manager gets 401 for an old session, 403 at login, and 202 and no mail from `/forgot`.
+  They aren't listed among the technicians. Inviting their address gets 409, and enabling them 403.
+- An empty `MANAGER_EMAIL` counts as unset. Until a start names someone, any managers whom earlier
+  versions left behind keep their access.
 - A tag belongs for good to the school that ordered it. A technician belongs to one school, and one
   who is moved loses the old school's batches and assets. Another school's get 404.
 - One person can order 20,000 tags in any 24 hours, and then gets 429, since numbers never come back.

@@ -16,12 +16,27 @@ To deploy it, build with `stet release`, and give the program in out/ these sett
 | Setting | |
 |-|-|
 | `DATABASE_URL` | The Postgres database. Several copies of the service can share it |
-| `MANAGER_EMAIL`, `MANAGER_PASSWORD` | The office manager's account, which is added the first time that the address is seen |
+| `MANAGER_EMAIL`, `MANAGER_PASSWORD` | The office manager's address, which has to be the same on every copy. The password is used only if the address is new |
 | `MAIL_FROM` | The address that invitations and reset codes come from |
 | `SMTP` | The mail relay's HOST:PORT, or `log` to print the mails |
 | `SMTP_LOGIN` | user:password@HOST, if the relay needs a login |
 | `HOST`, `PORT`, `HOSTS` | Where it listens (127.0.0.1:8080 by default), and the names that it answers to |
 | `STET_BEHIND_PROXY` | `https` or `http`, if it's behind a proxy. Without it, everyone shares one address's limits, such as 60 resets an hour |
+
+### Handing the office over
+The district has one office manager: the one whom `MANAGER_EMAIL` named at the latest successful
+start, ignoring case. To hand over, start the service with the new manager's address, and their first
+password in `MANAGER_PASSWORD`. Before it serves a request, it shuts out every other manager, and
+ends their codes and their sessions on every running copy.
+
+**Give every copy the same `MANAGER_EMAIL`.** A copy that restarts with the old address hands the
+office back.
+
+- Schools, batches, assets, technicians, their sessions and their open invitations stay as they
+  were. So the new manager should look through `GET /technicians` for anyone who shouldn't be there.
+- To undo a mistake, start with the former manager's address. They get the office back, with the
+  password that they last had. Sessions and codes that ended stay ended.
+- Starting with the present manager's address, or with `MANAGER_EMAIL` unset, changes nobody's access.
 
 ### Restoring a backup
 Keep the service's log, which has a line for each order, such as `issued batch 7, with tags

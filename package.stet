@@ -11,7 +11,12 @@ limits src/main.stet
 
   // An account only comes from the office manager's invitation, or from the operator's settings.
   only src/technicians may use password_reset.invite
-  only src/main may use members.add_admin_from_env, members.add_admin_from_env_with
+  only src/office may use members.add_admin_from_env, members.add_admin_from_env_with
   nobody may use members.sign_up, members.sign_up_and_log_in, members.sign_up_by_name
   nobody may use members.sign_up_as_guest, members.sign_up_with_identity
   nobody may use members.add_account, members.set_role, password_reset.invite_by_hand
+
+  // Only a start can change who the office manager is.
+  only src/main may use src/office.stet
+  only src/office may use members.allowed_by_app, src/access.manager_ids
+  only src/access may use members_sql.member_names

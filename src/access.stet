@@ -2,7 +2,9 @@
 // functions, so a handler can't forget the rule.
 
 import sql
+import server/db { Tx }
 import server/http { MaybeStaff, SignedIn, Staff }
+import server/members_sql
 import server/row_ids
 import server/tables
 
@@ -99,4 +101,15 @@ pub fn schools_for_manager(_: Manager) -> sql.Writable<Schools, sql.Everyone> { 
 
 pub fn technicians_for_manager(_: Manager) -> sql.Writable<Technicians, sql.Everyone> {
   Technicians.rows()
+}
+
+// ## What the service may reach as it starts
+
+// Past and present. SQL can't read an account's role, but every other account came from an
+// invitation, in the same transaction as its technician's row.
+pub fn manager_ids(edit tx: Tx) -> List<Text> {
+  tx.all<Text>("""
+    select id from {members_sql.member_names()} except select id from {Technicians.rows()}
+    order by id
+    """)
 }

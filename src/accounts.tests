@@ -1,6 +1,6 @@
 import keys { FakeKeys }
 import tasks
-import server/scenarios { checkpoint, day, kill, start, wait }
+import server/scenarios { checkpoint, day, wait }
 import ./scenes { forgot, mailed_code, manager_email, manager_password, with_server }
 
 with scenarios
@@ -158,15 +158,10 @@ test "a stranger gets the same reply, and no mail" {
   })
 }
 
-test "the manager can't be disabled, even by a manager who was added later" {
+test "the manager can't disable themselves" {
   with_server(() => {
     id = scenes.log_in(manager_email, manager_password).text_at("id")
     expect scenes.manager().post("/technicians/{id}/disable", "").status() == 403
-
-    kill()
-    start(["MANAGER_EMAIL=new@district.example"])
-    successor = scenes.signed_in("new@district.example", manager_password)
-    expect successor.post("/technicians/{id}/disable", "").status() == 403
     expect scenes.manager().get("/technicians").status() == 200
   })
 }

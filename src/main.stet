@@ -9,7 +9,6 @@ import server/config
 import server/db { Db, Tx }
 import server/http
 import server/mail
-import server/members
 import server/members_sql
 import server/session
 import server/session_sql
@@ -20,6 +19,7 @@ import ./assets
 import ./batches
 import ./database
 import ./lookup
+import ./office
 import ./schools
 import ./technicians
 
@@ -63,7 +63,7 @@ fn main() {
   opened.migrate<database.Migrations>()
 
   with Db = opened, session.Sessions = session_sql.in_db() {
-    members.add_admin_from_env("MANAGER_EMAIL", "MANAGER_PASSWORD", database.accounts, manager_role)
+    office.hand_over()
     cores.each(config.core_count(port), _ => {
       with mail.Transport = account_mail.relay_from_settings() {
         http.serve(
