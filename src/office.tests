@@ -76,6 +76,17 @@ test "no route lets a former manager back in" {
   })
 }
 
+test "a start that can't hand over is refused, and names the setting that's wrong" {
+  after_handover(handover => {
+    expect scenes.refused_start("ann@oak.example", new_password).contains("MANAGER_EMAIL")
+    expect scenes.refused_start("third@district.example", "short").contains("MANAGER_PASSWORD")
+
+    start_with("", "")
+    expect handover.successor.get("/technicians").status() == 200
+    expect handover.ann.get("/technicians").status() == 403
+  })
+}
+
 test "naming the present manager, or nobody, changes nothing" {
   after_handover(handover => {
     for email in ["", "NEW@district.example"] {

@@ -5,7 +5,7 @@ import sql
 import server/db { Db, Schema }
 import server/scenarios {
   Checkpoint, Reply, TestClient, anonymous, as_user, becomes_true, checkpoint, last_as_reply, kill,
-  mail_relay_address, start, wait,
+  mail_relay_address, start, start_command, wait,
 }
 import server/test_db
 import ./database
@@ -35,6 +35,13 @@ pub fn skip(time: Duration) {
 // An empty setting counts as unset.
 pub fn start_with(email: Str, typed: Str) {
   start(["MANAGER_EMAIL={email}", "MANAGER_PASSWORD={typed}"])
+}
+
+// Starts a second copy, which has to exit as for a wrong setting. Returns the last line of its log.
+pub fn refused_start(email: Str, typed: Str) -> Text {
+  process = start_command("PORT=9001 MANAGER_EMAIL='{email}' MANAGER_PASSWORD='{typed}'")
+  expect process.wait_for_exit(5s) == 2
+  copy process.stderr().trim().lines().last() else ""
 }
 
 pub fn log_in(email: Str, typed: Str) -> Reply {
