@@ -3,7 +3,9 @@ import keys { FakeKeys }
 import server/scenarios {
   HostProcess, TestClient, as_user, becomes_true, checkpoint, start_command,
 }
-import ./scenes { choose_password, log_in, manager_password, start_with, with_server }
+import ./scenes {
+  choose_password, log_in, manager_password, refused_start, start_with, with_server,
+}
 
 with scenarios
 with Keys, KeyChecks = FakeKeys.with_keys([("DATABASE_URL", "".bytes)])
@@ -17,7 +19,31 @@ table Person | email: Str {
 
 // ## Starts, one after another
 
-type Step = name(Person) | name_in_capitals(Person) | name_nobody | ask_for_code | use_code
+table Mistake            | email: Str                      | password: Str       | setting: Str {
+  active_technician      | "ann@oak.example"               | "a fine password"   | "MANAGER_EMAIL"
+  invited_technician     | "bo@oak.example"                | "a fine password"   | "MANAGER_EMAIL"
+  disabled_technician    | "cy@oak.example"                | "a fine password"   | "MANAGER_EMAIL"
+  technician_in_capitals | "ANN@oak.example"               | ""                  | "MANAGER_EMAIL"
+  no_domain              | "office"                        | "a fine password"   | "MANAGER_EMAIL"
+  blank                  | " "                             | "a fine password"   | "MANAGER_EMAIL"
+  stray_space            | " office@district.example"      | "a fine password"   | "MANAGER_EMAIL"
+  two_addresses          | "di@oak.example,ed@oak.example" | "a fine password"   | "MANAGER_EMAIL"
+  unmailable             | "di@oak-.example"               | "a fine password"   | "MANAGER_EMAIL"
+  no_password            | "di@oak.example"                | ""                  | "MANAGER_PASSWORD"
+  short_password         | "di@oak.example"                | "k7#vq2m"           | "MANAGER_PASSWORD"
+  well_known_password    | "di@oak.example"                | "iloveyou"          | "MANAGER_PASSWORD"
+  line_break_in_password | "di@oak.example"                | "a fine password\n" | "MANAGER_PASSWORD"
+}
+
+type Step =
+  | name(Person)
+  | name_in_capitals(Person)
+  | name_with_bad_password(Person)
+  | name_nobody
+  | mistake(Mistake)
+  | ask_for_code
+  | use_code
+
 type Steps = List<Step> where it.size <= 8
 
 // What the ticket says that each person has. A session or a code is ended for good.
@@ -46,6 +72,12 @@ fn Office.take_step(edit self, step: Step, password: Str) {
   match step {
     :name(person) => @start(person, person.email, password)
     :name_in_capitals(person) => @start(person, person.email.upper_ascii(), password)
+    :name_with_bad_password(person) => if @passwords.has(person) {
+      @start(person, person.email, "short")
+    } else {
+      expect refused_start(person.email, "short").contains("MANAGER_PASSWORD")
+    }
+    :mistake(made) => expect refused_start(made.email, made.password).contains(made.setting)
     :name_nobody => start_with("", password)
     :ask_for_code => if @code is none {
       since = checkpoint()
@@ -61,14 +93,14 @@ fn Office.take_step(edit self, step: Step, password: Str) {
 }
 
 // The manager keeps the session that this begins.
-fn Office.compare_with_server(edit self) {
+fn Office.compare_with_server(edit self, technicians: Str) {
   for person, password in @passwords {
     reply = log_in(person.email, password)
     expect reply.status() == if person == @manager { 200 } else { 403 }
     if person == @manager { @sessions.push(as_user(person.email).with_login(reply)) }
   }
 
-  expect @sessions.all(client => client.get("/technicians").status() == 200)
+  expect @sessions.all(client => client.get("/technicians").body == technicians)
   expect @ended_sessions.all(client => client.get("/schools").status() == 401)
   expect @ended_codes.all(code => choose_password(code, "a thief's long password").status() == 403)
 }
@@ -76,11 +108,17 @@ fn Office.compare_with_server(edit self) {
 fn check_starts(steps: [Step]) {
   with_server(() => {
     manager = scenes.manager()
-    ann = scenes.join(manager, "ann@oak.example", scenes.add_school(manager, "Oak")).client
+    oak = scenes.add_school(manager, "Oak")
+    ann = scenes.join(manager, "ann@oak.example", oak).client
+    expect scenes.invite(manager, "bo@oak.example", oak).status() == 201
+    cy = scenes.join(manager, "cy@oak.example", oak).id
+    expect manager.post("/technicians/{cy}/disable", "").status() == 204
+    technicians = manager.get("/technicians").body
+
     var office = Office { sessions: [manager] }
     for i, step in steps {
       office.take_step(step, "the password of step {i}")
-      office.compare_with_server()
+      office.compare_with_server(technicians)
       expect ann.get("/schools").status() == 200 and ann.get("/technicians").status() == 403
     }
   })
@@ -103,6 +141,14 @@ test "a manager who's named again has the password that they last chose" {
     :name_nobody,
     :use_code,
   ])
+}
+
+test "a start with a wrong setting is refused, and changes nobody's access" {
+  check_starts([:ask_for_code, :mistake(each(Mistake.all)), :use_code])
+}
+
+test "an address that was refused for its password can be named again" {
+  check_starts([:name_with_bad_password(:second), :name(:second), :name_with_bad_password(:first)])
 }
 
 // ## Starts that are cut short, or that race
