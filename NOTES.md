@@ -35,6 +35,8 @@
 ## Other rules
 - A former manager gets 401 for an old session, 403 at login, and 202 and no mail from `/forgot`.
   They aren't listed among the technicians. Inviting their address gets 409, and enabling them 403.
+- A start is refused if `MANAGER_EMAIL` has a space around it, or is a new address that no mail could
+  be sent to. A new manager's password can't be all spaces, or have a control character.
 - An empty `MANAGER_EMAIL` counts as unset. Until a start names someone, any managers whom earlier
   versions left behind keep their access.
 - A tag belongs for good to the school that ordered it. A technician belongs to one school, and one

@@ -37,6 +37,9 @@ office back.
 - To undo a mistake, start with the former manager's address. They get the office back, with the
   password that they last had. Sessions and codes that ended stay ended.
 - Starting with the present manager's address, or with `MANAGER_EMAIL` unset, changes nobody's access.
+- If the address can't be made the manager's, the service exits with 2, names the setting that's
+  wrong, and changes nobody's access. That covers a technician's address, text that isn't an address,
+  and a new address whose password is missing or not allowed.
 
 ### Restoring a backup
 Keep the service's log, which has a line for each order, such as `issued batch 7, with tags

@@ -55,6 +55,7 @@ fn main() {
   http_config.validate(host)
   sender = account_mail.sender_from_settings()
   _ = account_mail.relay_from_settings()
+  manager_email = office.email_from_settings()
 
   session.bearer_only()
   account.reserve_hash_memory()
@@ -63,7 +64,7 @@ fn main() {
   opened.migrate<database.Migrations>()
 
   with Db = opened, session.Sessions = session_sql.in_db() {
-    office.hand_over()
+    if manager_email is some(email) { office.hand_to(email) }
     cores.each(config.core_count(port), _ => {
       with mail.Transport = account_mail.relay_from_settings() {
         http.serve(

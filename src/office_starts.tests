@@ -23,6 +23,7 @@ table Mistake            | email: Str                      | password: Str      
   active_technician      | "ann@oak.example"               | "a fine password"   | "MANAGER_EMAIL"
   invited_technician     | "bo@oak.example"                | "a fine password"   | "MANAGER_EMAIL"
   disabled_technician    | "cy@oak.example"                | "a fine password"   | "MANAGER_EMAIL"
+  withdrawn_invitation   | "flo@oak.example"               | "a fine password"   | "MANAGER_EMAIL"
   technician_in_capitals | "ANN@oak.example"               | ""                  | "MANAGER_EMAIL"
   no_domain              | "office"                        | "a fine password"   | "MANAGER_EMAIL"
   blank                  | " "                             | "a fine password"   | "MANAGER_EMAIL"
@@ -112,7 +113,11 @@ fn check_starts(steps: [Step]) {
     ann = scenes.join(manager, "ann@oak.example", oak).client
     expect scenes.invite(manager, "bo@oak.example", oak).status() == 201
     cy = scenes.join(manager, "cy@oak.example", oak).id
-    expect manager.post("/technicians/{cy}/disable", "").status() == 204
+    flo = scenes.invite(manager, "flo@oak.example", oak).text_at("id")
+    for id in [cy, flo] {
+      expect manager.post("/technicians/{id}/disable", "").status() == 204
+    }
+
     technicians = manager.get("/technicians").body
 
     var office = Office { sessions: [manager] }
