@@ -1,5 +1,7 @@
 import keys { FakeKeys }
-import server/scenarios { TestClient, anonymous, checkpoint, fill_in_path, served_routes, wait }
+import server/scenarios {
+  TestClient, anonymous, checkpoint, fill_in_path, served_routes, start_command, wait,
+}
 import ./scenes {
   choose_password, log_in, manager_email, manager_password, signed_in, start_with, with_server,
 }
@@ -84,6 +86,15 @@ test "a start that can't hand over is refused, and names the setting that's wron
     start_with("", "")
     expect handover.successor.get("/technicians").status() == 200
     expect handover.ann.get("/technicians").status() == 403
+  })
+}
+
+test "a start that can't have its port hands nothing over" {
+  with_server(() => {
+    manager = scenes.manager()
+    expect start_command("MANAGER_EMAIL={new_email}").wait_for_exit(5s) == 1
+    expect manager.get("/technicians").status() == 200
+    expect log_in(new_email, manager_password).status() == 401
   })
 }
 
