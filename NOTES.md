@@ -37,6 +37,8 @@
   They aren't listed among the technicians. Inviting their address gets 409, and enabling them 403.
 - A start is refused if `MANAGER_EMAIL` has a space around it, or is a new address that no mail could
   be sent to. A new manager's password can't be all spaces, or have a control character.
+- A start that fails because its port is taken hands nothing over. One that's cut short has either
+  handed over completely or changed nothing.
 - An empty `MANAGER_EMAIL` counts as unset. Until a start names someone, any managers whom earlier
   versions left behind keep their access.
 - A tag belongs for good to the school that ordered it. A technician belongs to one school, and one

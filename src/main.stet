@@ -63,6 +63,9 @@ fn main() {
   var opened = db.open_from_settings(db.all_serializable())
   opened.migrate<database.Migrations>()
 
+  // A start that can't have its port mustn't hand the office over. Requests wait until `serve`.
+  config.reserve_port(host, port)
+
   with Db = opened, session.Sessions = session_sql.in_db() {
     if manager_email is some(email) { office.hand_to(email) }
     cores.each(config.core_count(port), _ => {
