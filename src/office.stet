@@ -27,7 +27,13 @@ pub fn hand_to(email: Str) {
     fail settings.invalid("MANAGER_EMAIL", "it's a technician's address")
   }
 
-  db.transaction(tx => make_only_manager(edit tx, member.id))
+  // The library logs each account that's enabled or disabled, even if it already was.
+  if not is_only_manager(member.id) { db.transaction(tx => make_only_manager(edit tx, member.id)) }
+}
+
+fn is_only_manager(id: Str) -> Bool {
+  managers = members_sql.list().items.filter(member => member.role == manager_role)
+  managers.filter(manager => not manager.disabled) is [only] and only.id == id
 }
 
 // Returns the account that then has the address, which another copy may have added first.

@@ -100,6 +100,7 @@ test "a start that can't have its port hands nothing over" {
 
 test "naming the present manager, or nobody, changes nothing" {
   after_handover(handover => {
+    since = checkpoint()
     for email in ["", "NEW@district.example"] {
       start_with(email, "some other password")
       expect handover.successor.get("/technicians").status() == 200
@@ -108,6 +109,8 @@ test "naming the present manager, or nobody, changes nothing" {
       expect log_in(new_email, "some other password").status() == 401
       expect log_in(manager_email, manager_password).status() == 403
     }
+
+    expect not since.was_logged("was disabled") and not since.was_logged("was enabled")
   })
 }
 
