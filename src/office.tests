@@ -1,6 +1,7 @@
 import keys { FakeKeys }
+import tasks
 import server/scenarios {
-  TestClient, anonymous, checkpoint, fill_in_path, served_routes, start_command, wait,
+  TestClient, anonymous, checkpoint, fill_in_path, served_routes, set_peer, start_command, wait,
 }
 import ./scenes {
   choose_password, log_in, manager_email, manager_password, signed_in, start_with, with_server,
@@ -148,5 +149,42 @@ test "each route answers a former manager as it does the public" {
         expect theirs.status() == public.status()
       }
     }
+  })
+}
+
+test "a request that the manager began before a handover can't be finished after it" {
+  with_server(() => {
+    manager = scenes.manager()
+    oak = scenes.add_school(manager, "Oak")
+    (invited, _) = tasks.all(
+      () => scenes.invite(manager.with_slow_body(3s), "outsider@else.example", oak),
+      () => {
+        wait(1s)
+        start_command("PORT=9001 MANAGER_EMAIL={new_email}")
+      },
+    )
+
+    // The library answers a technician who's disabled in mid-request this way too.
+    expect invited.status() == 503 and invited.contains("nothing was done")
+    expect signed_in(new_email, manager_password).get("/technicians").int_at("items.size") == 0
+  })
+}
+
+test "of the mails that are waiting at a handover, an invitation is sent, and the manager's code isn't" {
+  with_server(() => {
+    manager = scenes.manager()
+    set_peer("smtp", :down)
+    expect scenes.invite(manager, "bo@oak.example", scenes.add_school(manager, "Oak")).status()
+      == 201
+    expect scenes.forgot(manager_email).status() == 202
+    wait(5s)
+    start_with(new_email, new_password)
+
+    since = checkpoint()
+    set_peer("smtp", :ok)
+    expect choose_password(scenes.mailed_code(since, "bo@oak.example"), scenes.password).status()
+      == 204
+    wait(1m)
+    expect since.outgoing_calls("MAIL").size == 1
   })
 }

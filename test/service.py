@@ -27,11 +27,11 @@ def is_listening(port):
         return probe.connect_ex(("127.0.0.1", port)) == 0
 
 
-def start(port):
+def start(port, manager=MANAGER):
     settings = {
         "PORT": str(port),
-        "MANAGER_EMAIL": MANAGER["email"],
-        "MANAGER_PASSWORD": MANAGER["password"],
+        "MANAGER_EMAIL": manager["email"],
+        "MANAGER_PASSWORD": manager["password"],
         "MAIL_FROM": "tags@district.example",
         "SMTP": "log",
     }
