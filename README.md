@@ -60,6 +60,9 @@ and move them again, and invite again any who are listed as `invited`. Anyone wh
 password has the old one back, and should reset it. A label from a lost batch is looked up as
 `not_issued` and can't have an asset, so replace it.
 
+A handover since the backup is undone too. So start with `MANAGER_EMAIL` set, and with
+`MANAGER_PASSWORD` if the backup is older than that manager's account.
+
 ## Using it
     api=http://127.0.0.1:8080
     token=$(curl -s $api/login --json '{"email": "office@district.example", "password": "choose a long password"}' |

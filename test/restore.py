@@ -13,7 +13,7 @@ def back_up():
     subprocess.run(["pg_dump", "-Fc", "-f", "backup", os.environ["DATABASE_URL"]], check=True)
 
 
-def restore():
+def restore(manager=MANAGER):
     stop_all()
     sql("set client_min_messages = warning; drop schema public cascade; create schema public")
     subprocess.run(["pg_restore", "-d", os.environ["DATABASE_URL"], "backup"], check=True)
@@ -23,7 +23,7 @@ def restore():
     logged = re.findall(r"issued batch (\d+), with tags \d+ to (\d+)", Path("servers.log").read_text())
     batch, tag = max(logged, key=lambda line: line[1], default=("0", "0"))
     sql(statements.replace("LAST_BATCH", batch).replace("LAST_TAG", tag))
-    start(PORTS[0])
+    start(PORTS[0], manager)
 
 
 def log_in():
@@ -72,5 +72,14 @@ try:
 
     # Someone whose invitation the restore ended can be invited again.
     join(manager, "cy@oak.example", oak)
+
+    # The start after a restore repeats a handover that the backup lacks.
+    successor = MANAGER | {"email": "new@district.example"}
+    stop_all()
+    start(PORTS[0], successor)
+    call(403, "POST", "/login", body=MANAGER)
+    restore(successor)
+    call(403, "POST", "/login", body=MANAGER)
+    call(200, "POST", "/login", body=successor)
 finally:
     stop_all()
