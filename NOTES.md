@@ -1,23 +1,7 @@
 # Notes
 
 ## Open questions
-- **Are ten minutes between resets the right limit?** Someone who has used their code can be mailed
-  one more at once. A stranger can't cause that, but can have anyone mailed every ten minutes. Each
-  such mail replaces that person's code, and renews an invitation that's still open. It's how
-  server/password_reset works, and closing the first gap means sending the codes ourselves.
-- **Did anyone write tags by direct SQL before the database checked them?** Those weren't compared
-  with their batches or the counter. A stray one shows on its batch's sheet. If it's above the
-  counter, each order that reaches it gets 409 until the counter is raised. The alternative is a
-  migration that compares them, and keeps the service from starting if one is wrong.
-- **Who may look a tag up?** SPEC.md says "someone". Here it's anyone who is signed in, at any
-  school, so that stray equipment can be traced. The public can't, since tags count upward and
-  would give away the whole inventory and where it's kept.
-- **How long is a tag?** SPEC.md doesn't say. Here it's eight digits: a serial number from 1000000
-  to 9999999, and its check digit. No tag starts with a zero, which label software might drop. This
-  can't change once labels are printed.
-- **What does the label printer read?** Here it's a CSV file with a row for each label.
-- **How does an asset get its tag?** SPEC.md doesn't say. Here a technician records the asset under
-  a tag that was issued to their school.
+None.
 
 ## Rules that must always hold
 1. Every tag that's issued passes the Damm check.
@@ -41,17 +25,26 @@
   handed over completely or changed nothing.
 - An empty `MANAGER_EMAIL` counts as unset. Until a start names someone, any managers whom earlier
   versions left behind keep their access.
+- A tag is eight digits: a serial number from 1000000 to 9999999, and its check digit. None starts
+  with a zero, which label software might drop. This can't change once labels are printed.
+- Writing tags by direct SQL isn't supported, and no migration checks older rows. A stray one shows
+  on its batch's sheet. If it's above the counter, each order that reaches it gets 409 until the
+  counter is raised.
 - A tag belongs for good to the school that ordered it. A technician belongs to one school, and one
   who is moved loses the old school's batches and assets. Another school's get 404.
 - One person can order 20,000 tags in any 24 hours, and then gets 429, since numbers never come back.
 - A batch that needs more numbers than are left gets 409. A refused batch uses no numbers.
 - An `Idempotency-Key` lasts a day. After that, the same order issues a second batch.
-- A sheet can be fetched any number of times, and that issues nothing.
+- A sheet is a CSV file with a row for each label. It can be fetched any number of times, and that
+  issues nothing.
+- A lookup needs a sign-in, at any school, so that stray equipment can be traced. Tags count upward,
+  so a public lookup would give away the whole inventory.
 - A lookup ignores any kind of space around the tag. Anything but eight digits gets 400, with no
   suggestions.
 - Suggestions are in the order of their numbers. A tag that passes the check but wasn't issued gets
   none, since no single slip leads to it.
 - A tag that's issued but has no asset yet is found, and suggested, with a null `asset`.
+- A technician records assets under the tags that were issued to their own school.
 - Recording an asset replaces all that was recorded under its tag. Each field has up to 200
   characters. A tag that fails its check or wasn't issued gets 404.
 - A school's name is one line of up to 100 characters, with something visible and no space at either
@@ -59,8 +52,9 @@
 - A new school gets 409 if its name differs from another's only in case, in the kind or number of
   spaces, in invisible characters, or in how a letter or its accent is encoded.
 - An invitation's code lasts seven days, and a reset's an hour. Each works once, and ends its
-  owner's sessions. A reset is mailed at most every ten minutes (see the open questions), and
-  its code replaces the last.
+  owner's sessions.
+- A reset is mailed at most every ten minutes, whoever asks, and its code replaces the last. But
+  someone who has used their code can be mailed one more at once.
 - Asking for a reset before accepting an invitation mails a new one, unless it has run out.
 - Inviting someone again before they accept replaces their code and their school. Afterward it gets
   409. So does inviting someone who's disabled.

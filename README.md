@@ -127,7 +127,7 @@ pass as `?after=` if there are more.
 - A batch is never changed or deleted, so a tag stays with the school that it was ordered for.
 
 When these rules were added, the tags that were already stored were put through the Damm check, but
-weren't compared with their batches or the counter (see the open questions in NOTES.md).
+weren't compared with their batches or the counter. Writing tags by direct SQL isn't supported.
 
 **Checked by the compiler:** a statement gets each table from src/access.stet, only
 src/technicians.stet can invite someone, and nothing can call the library's ways to sign up.

@@ -127,7 +127,6 @@ test "a reset is mailed at most every ten minutes, and its code replaces the las
   })
 }
 
-// This is an open question in NOTES.md.
 test "using a code lets one more reset be mailed at once, and no more" {
   with_server(() => {
     expect scenes.choose_password(reset_code(), "a brand new password").status() == 204
