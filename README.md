@@ -130,7 +130,8 @@ When these rules were added, the tags that were already stored were put through 
 weren't compared with their batches or the counter. Writing tags by direct SQL isn't supported.
 
 **Checked by the compiler:** a statement gets each table from src/access.stet, only
-src/technicians.stet can invite someone, and nothing can call the library's ways to sign up.
+src/technicians.stet can invite someone, and nothing can call the library's ways to sign up. Only
+src/office.stet can add a manager, or get the library's permission to change any account.
 
 **Only tested:**
 - That the check's table is Damm's own. It's compared with published examples, and the database's
@@ -142,6 +143,10 @@ src/technicians.stet can invite someone, and nothing can call the library's ways
 - That the statements for restoring a backup keep sessions, codes and numbers from coming back.
 - That a request doesn't read the whole inventory.
 - That schools are kept apart, and that someone who's moved or disabled loses their access.
+- That a handover shuts out every other manager and nobody else, and that a refused start changes
+  nobody's access. Generated starts are compared with a plain model, and every route is called as a
+  former manager and as the public.
+- That a start which is cut short, or races another copy's, leaves one manager.
 - That no reply tells the public what has been issued, or tells the public or a technician which
   addresses have accounts. How long a reply takes isn't compared.
 - Invitations, resets, sessions, passwords and the limit on orders. Each time limit is tried just
