@@ -67,7 +67,7 @@ fn main() {
   config.reserve_port(host, port)
 
   with Db = opened, session.Sessions = session_sql.in_db() {
-    if manager_email is some(email) { office.hand_to(email) }
+    office.hand_to(manager_email)
     cores.each(config.core_count(port), _ => {
       with mail.Transport = account_mail.relay_from_settings() {
         http.serve(

@@ -21,7 +21,12 @@ pub fn email_from_settings() -> system.Setting? {
 
 // Accounts are never renamed or removed, and keep their roles. So one can be looked up outside the
 // transaction that gives it the office.
-pub fn hand_to(email: Str) {
+pub fn hand_to(named: system.Setting?) {
+  email = named else {
+    // With no address this adds nobody, but tells the operator of an empty database what to set.
+    return members.add_admin_from_env("MANAGER_EMAIL", "MANAGER_PASSWORD", accounts, manager_role)
+  }
+
   member = members_sql.by_name(email) else add_manager(email)
   if member.role != manager_role {
     fail settings.invalid("MANAGER_EMAIL", "it's a technician's address")

@@ -115,6 +115,15 @@ test "naming the present manager, or nobody, changes nothing" {
   })
 }
 
+test "a start that names nobody, on a database with no accounts, says what to set" {
+  with_server(() => {
+    expect scenes.refusal_of("delete from st_member") is none
+    since = checkpoint()
+    start_with("", "")
+    expect since.was_logged("set MANAGER_EMAIL and MANAGER_PASSWORD")
+  })
+}
+
 test "a former manager who's named again has their password back, but no session or code" {
   after_handover(handover => {
     start_with(manager_email, "")
