@@ -11,10 +11,13 @@ None.
    The tag that I meant is always among them.
 4. No number is ever issued twice.
 5. Only people whom the office manager invited get in, and only until the manager disables them.
-6. Another school's technician can't order or print my school's labels, or change its assets.
+6. Another school's technician can't order my school's labels, send away, print or change what it
+   holds, or accept equipment for it.
 7. Once the office is handed over, the former manager can do nothing that the public can't.
 8. A start never leaves the district with no manager when it had one, even if it's refused, is cut
    short, or runs at the same time as another copy's.
+9. Every tag is held by exactly one school. It changes school only when a transfer from its holder is
+   accepted, together with all of that transfer's tags, even if requests race or the service crashes.
 
 ## Other rules
 - A former manager gets 401 for an old session, 403 at login, and 202 and no mail from `/forgot`.
@@ -30,13 +33,30 @@ None.
 - Writing tags by direct SQL isn't supported, and no migration checks older rows. A stray one shows
   on its batch's sheet. If it's above the counter, each order that reaches it gets 409 until the
   counter is raised.
-- A tag belongs for good to the school that ordered it. A technician belongs to one school, and one
-  who is moved loses the old school's batches and assets. Another school's get 404.
+- A tag is at first held by the school that ordered it. A batch, with its count and its first and
+  last tags, stays with that school for good.
+- A technician belongs to one school, and one who is moved loses the old school's batches, assets and
+  transfers. Another school's get 404.
+- A transfer is refused for the first of these that applies, and nothing changes: 400 for too few or
+  too many tags, a repeated tag or the same school twice; 404 for a school that doesn't exist, or a
+  sender that isn't the caller's; 404 for a tag that the sender doesn't hold; 409 for a tag that has
+  no asset or is in a pending transfer. The last two name the first such tag, in the order given.
+- A transfer's tags are taken as they're written. Any other string, even a tag with a space around
+  it, is a tag that the sender doesn't hold.
+- While a transfer is pending, the sender still holds its tags, and can record their assets.
+- A third school's technician gets 404 from every route about a transfer. The sender's technicians
+  get 403 for accepting it, and for its sheet. Both come before any 409.
+- A transfer that isn't pending never changes again, and accepting or canceling it gets 409. Its
+  sheet gets 409 unless it's accepted.
+- A transfer issues no numbers, and doesn't count toward the limit on orders.
+- No request slows down as the district's inventory or its past transfers grow.
 - One person can order 20,000 tags in any 24 hours, and then gets 429, since numbers never come back.
 - A batch that needs more numbers than are left gets 409. A refused batch uses no numbers.
-- An `Idempotency-Key` lasts a day. After that, the same order issues a second batch.
+- An `Idempotency-Key` lasts a day. After that, the same order issues a second batch, and the same
+  transfer is taken as a new request.
 - A sheet is a CSV file with a row for each label. It can be fetched any number of times, and that
-  issues nothing.
+  issues nothing. It has only those of its tags that the school on its labels holds now, even if that
+  leaves just the heading.
 - A lookup needs a sign-in, at any school, so that stray equipment can be traced. Tags count upward,
   so a public lookup would give away the whole inventory.
 - A lookup ignores any kind of space around the tag. Anything but eight digits gets 400, with no
@@ -44,7 +64,8 @@ None.
 - Suggestions are in the order of their numbers. A tag that passes the check but wasn't issued gets
   none, since no single slip leads to it.
 - A tag that's issued but has no asset yet is found, and suggested, with a null `asset`.
-- A technician records assets under the tags that were issued to their own school.
+- A lookup, and each suggestion, names the school that holds the tag.
+- A technician records assets under the tags that their own school holds. Others get 404.
 - Recording an asset replaces all that was recorded under its tag. Each field has up to 200
   characters. A tag that fails its check or wasn't issued gets 404.
 - A school's name is one line of up to 100 characters, with something visible and no space at either
