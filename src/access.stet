@@ -78,7 +78,8 @@ pub fn own_schools(user: User) -> sql.Rows<Schools> {
 
 pub fn own_batches(user: User) -> sql.Writable<Batches, sql.Everyone> {
   if user.staff is not none { return Batches.rows() }
-  Batches.rows().restrict_to("school_id = (select technician.school_id from {own_placement(user)})")
+  Batches.rows()
+    .restrict_to("school_id = by_index((select technician.school_id from {own_placement(user)}))")
 }
 
 pub fn own_tags(user: User) -> sql.Writable<Tags, sql.Everyone> {

@@ -83,10 +83,7 @@ try:
         ]:
             read = rows_read_by(status, method, path, token, body)
             assert read > 0, "Postgres isn't counting the rows that it reads"
-
-            # Postgres may find a small school's page by going back through everyone's batches.
-            passed_over = 5_000 if (token, method, path) == (bo, "GET", "/batches") else 0
-            if read > 90 + 10 * things + passed_over:
+            if read > 90 + 10 * things:
                 too_costly.append(f"{method} {path} by {who} read {read:.0f} rows")
 
     assert not too_costly, "\n".join(too_costly)
