@@ -5,8 +5,9 @@ import sql
 import server/db { Tx }
 import server/http { MaybeStaff, SignedIn, Staff }
 import server/members_sql
-import server/row_ids
+import server/row_ids { Id }
 import server/tables
+import ./numbering { Tag }
 
 // ## Callers
 
@@ -59,6 +60,19 @@ pub fn all_batches(_: SignedIn<Text>) -> sql.Rows<Batches> { Batches.rows().read
 pub fn all_tags(_: SignedIn<Text>) -> sql.Rows<Tags> { Tags.rows().read_only() }
 pub fn all_assets(_: SignedIn<Text>) -> sql.Rows<Assets> { Assets.rows().read_only() }
 
+pub data Holding is sql.Row { number: Tag, batch_id: Id<Batches>, school_id: Id<Schools> }
+
+// Each issued tag, with the school that holds it now. A join would let Postgres read every asset to
+// answer for a thousand tags.
+pub fn all_holdings(user: SignedIn<Text>) -> sql.Rows<Holding> {
+  """
+    select tag.number, tag.batch_id, coalesce(
+      (select asset.school_id from {all_assets(user)} where asset.number = tag.number),
+      (select batch.school_id from {all_batches(user)} where batch.id = tag.batch_id)) as school_id
+    from {all_tags(user)}
+    """
+}
+
 pub fn tag_counter(_: User) -> sql.Writable<TagCounter, sql.Everyone> { TagCounter.rows() }
 
 // Includes those for a school that they've since left.
@@ -82,14 +96,23 @@ pub fn own_batches(user: User) -> sql.Writable<Batches, sql.Everyone> {
     .restrict_to("school_id = by_index((select technician.school_id from {own_placement(user)}))")
 }
 
-pub fn own_tags(user: User) -> sql.Writable<Tags, sql.Everyone> {
+// Includes those that are now held elsewhere.
+pub fn ordered_tags(user: User) -> sql.Writable<Tags, sql.Everyone> {
   Tags.rows()
     .restrict_to("(select count(*) from {own_batches(user)} where batch.id = tag.batch_id) = 1")
 }
 
+pub fn own_holdings(user: User) -> sql.Rows<Holding> {
+  """
+    select * from {all_holdings(user.caller)} holding
+    where (select count(*) from {own_schools(user)} where school.id = holding.school_id) = 1
+    """
+}
+
 pub fn own_assets(user: User) -> sql.Writable<Assets, sql.Everyone> {
+  if user.staff is not none { return Assets.rows() }
   Assets.rows()
-    .restrict_to("(select count(*) from {own_tags(user)} where tag.number = asset.number) = 1")
+    .restrict_to("school_id = by_index((select technician.school_id from {own_placement(user)}))")
 }
 
 fn own_placement(user: User) -> sql.Rows<Technicians> {

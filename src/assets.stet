@@ -4,7 +4,7 @@ import json { Json }
 import server/db { Tx }
 import server/http
 import server/verbs { Verbs }
-import ./access { User }
+import ./access { Holding, User }
 import ./numbering { Tag }
 
 pub fn add_routes(edit router: http.Router<Text>) {
@@ -20,13 +20,22 @@ pub Asset is Json { writes_null = true }
 // Replaces whatever was recorded before. A tag that fails its check never gets here, so a typing
 // slip can't overwrite another asset.
 fn record_asset(user: User, edit tx: Tx, tag: Tag, asset: Asset) {
-  _ = error.found(tx.one<Tag>("select number from {access.own_tags(user)} where number = {tag}"))
+  holding = error.found(
+    tx.one<Holding>("select * from {access.own_holdings(user)} holding where number = {tag}")
+  )
 
   // An upsert isn't allowed on rows whose rule reads another table.
   assets = access.own_assets(user)
-  tx.execute("delete from {assets} where number = {tag}")
-  tx.execute("""
-    insert into {assets} (number, description, serial_number, location)
-    values ({tag}, {asset.description}, {asset.serial_number}, {asset.location})
+  added = tx.execute_and_count("""
+    insert into {assets} (number, school_id, description, serial_number, location)
+    values ({tag}, {holding.school_id}, {asset.description}, {asset.serial_number}, {asset.location})
+    on conflict (number) do nothing
     """)
+  if added == 0 {
+    tx.must_change("""
+      update {assets} set description = {asset.description},
+        serial_number = {asset.serial_number}, location = {asset.location}
+      where number = {tag}
+      """)
+  }
 }

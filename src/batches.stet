@@ -51,7 +51,7 @@ fn issue_batch(user: User, edit tx: Tx, order: Order) -> Created<Batch> {
     returning *
     """))
   _ = tx.insert_all(
-    access.own_tags(user),
+    access.ordered_tags(user),
     tags.map(number => IssuedTag { number, batch_id: batch.id }),
   )
 
@@ -93,8 +93,10 @@ fn list_batches(user: User, paging: owned.Wanted<100>) -> Page<Batch> {
 fn download_sheet(user: User, edit tx: Tx, id: Id<Batches>) -> http.Response {
   batch = error.found(tx.find<Batch>(access.own_batches(user), id))
   school = row.required(tx.find<School>(access.own_schools(user), batch.school_id))
-  tags =
-    tx.all<Tag>("select number from {access.own_tags(user)} where batch_id = {id} order by number")
+  tags = tx.all<Tag>("""
+    select number from {access.own_holdings(user)} holding
+    where batch_id = {id} and school_id = {school.id} order by number
+    """)
 
   // A sheet for people would put a ' before each tag, and the printer would print it.
   var sheet = csv.Writer.for_programs(',')

@@ -106,8 +106,8 @@ pub Migrations is db.Schema {
     db.step("validate_tag_passes_check", "alter table tag validate constraint tag_passes_check")
       .ignorable(),
 
-    // A tag's school is its batch's. The foreign key alone would let one statement delete a batch
-    // and put it back under another school.
+    // A tag's first school is its batch's. The foreign key alone would let one statement delete a
+    // batch and put it back under another school.
     db_rules.on_update("batch_never_changes", "batch", "false").ignorable(),
     db_rules.on_delete("batch_is_never_deleted", "batch", "false").ignorable(),
 
@@ -186,5 +186,28 @@ pub Migrations is db.Schema {
           as 'begin return id; end'
         """,
     ).ignorable(),
+
+    // Only a tag that has an asset can move, so the asset says which school holds it. Until there
+    // is one, that's the batch's school. An older build would still go by the batch.
+    db.step(
+      "add_asset_school",
+      """
+        alter table asset add column school_id bigint;
+        update asset set school_id = batch.school_id
+          from tag join batch on batch.id = tag.batch_id where tag.number = asset.number;
+        alter table asset alter column school_id set not null,
+          add foreign key (school_id) references school;
+        create index asset_by_school on asset (school_id, number)
+        """,
+    ).block_rollback(),
+    db_rules.on_insert(
+      "asset_starts_where_ordered",
+      "asset",
+      """
+        new.school_id = (
+          select school_id from batch where id = (select batch_id from tag where number = new.number))
+        """,
+    ),
+    db_rules.on_delete("asset_is_never_deleted", "asset", "false"),
   ]
 }

@@ -136,3 +136,15 @@ test "the counter can't be deleted, and so can't be started again" {
     expect test_db.rows("select next_serial from tag_counter") == [[some("1000000")]]
   })
 }
+
+test "an asset starts at the school that ordered its tag, and is never deleted" {
+  with_district(district => {
+    _ = order(district.ann, district.oak, 1)
+    expect is_refused_by(
+      "asset_starts_where_ordered",
+      "insert into asset (number, school_id, description) values ('10000004', {district.elm}, 'Saw')",
+    )
+    expect scenes.record(district.ann, "10000004", "Drill").status() == 204
+    expect is_refused_by("asset_is_never_deleted", "delete from asset")
+  })
+}

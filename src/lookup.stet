@@ -68,7 +68,7 @@ fn look_up(user: SignedIn<Text>, typed: Typed) -> Outcome {
   if issued_among(user, [tag]).first() is some(found) { :found(found.entry()) } else { :not_issued }
 }
 
-// An issued tag, with its school and whatever was recorded under it.
+// An issued tag, with the school that holds it and whatever was recorded under it.
 data EntryRow is Row {
   number: Tag,
   school_id: Id<Schools>,
@@ -80,13 +80,12 @@ data EntryRow is Row {
 
 fn issued_among(user: SignedIn<Text>, tags: [Tag]) -> List<EntryRow> {
   db.all<EntryRow>("""
-    select tag.number, school.id as school_id, school.name as school_name,
+    select holding.number, school.id as school_id, school.name as school_name,
       asset.description, asset.serial_number, asset.location
-    from {access.all_tags(user)}
-    join {access.all_batches(user)} on batch.id = tag.batch_id
-    join {access.all_schools(user)} on school.id = batch.school_id
-    left join {access.all_assets(user)} on asset.number = tag.number
-    where tag.number = any({tags}) order by tag.number
+    from {access.all_holdings(user)} holding
+    join {access.all_schools(user)} on school.id = holding.school_id
+    left join {access.all_assets(user)} on asset.number = holding.number
+    where holding.number = any({tags}) order by holding.number
     """)
 }
 

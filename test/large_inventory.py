@@ -26,7 +26,7 @@ def add_old_batches(school_id, count):
           insert into tag (number, batch_id)
           select pg_temp.tag_of(serial), id from batches, generate_series(first, first + 9) serial
           returning number)
-        insert into asset (number, description) select number, 'Laptop' from tags;
+        insert into asset (number, school_id, description) select number, {school_id}, 'Laptop' from tags;
 
         analyze tag, batch, asset, school, technician
         """)
