@@ -3,8 +3,9 @@ import keys { FakeKeys }
 import sql
 import server/scenarios
 import server/test_db
+import ./main
 import ./numbering { Tag }
-import ./scenes { order, refusal_of, with_district, with_server }
+import ./scenes { listed, order, refusal_of, with_district, with_server }
 
 with scenarios
 with Keys, KeyChecks = FakeKeys.with_keys([("DATABASE_URL", "".bytes)])
@@ -147,4 +148,39 @@ test "an asset starts at the school that ordered its tag, and is never deleted" 
     expect scenes.record(district.ann, "10000004", "Drill").status() == 204
     expect is_refused_by("asset_is_never_deleted", "delete from asset")
   })
+}
+
+const steps_before_transfers = 23
+
+const rows_before_transfers: Sql = """
+  insert into st_member (id, name, stamp) values ('old', 'old@elm.example', '');
+  insert into school (name) values ('Oak'), ('Elm');
+  update tag_counter set next_serial = 1000003;
+  with batches as (
+    insert into batch (school_id, ordered_by, count, first_tag, last_tag)
+    values (2, 'old', 2, '10000004', '10000012'), (1, 'old', 1, '10000020', '10000020'))
+  insert into tag values ('10000004', 1), ('10000012', 1), ('10000020', 2);
+  insert into asset values ('10000012', 'Laptop', 'SN1', 'Room 12'), ('10000020', 'Drill', null, null)
+  """
+
+test "in a database from before transfers, each school holds what it ordered" {
+  old_steps = Migrations.steps[..steps_before_transfers]
+  test_db.run(
+    main.main,
+    old_steps,
+    settings: scenes.settings(),
+    inserts: [rows_before_transfers],
+    () => {
+      manager = scenes.manager()
+      expect manager.get("/lookup?tag=10000004").text_at("school.name") == "Elm"
+      laptop = manager.get("/lookup?tag=10000012")
+      expect laptop.text_at("school.name") == "Elm"
+      expect laptop.json_at("asset")
+        == `{"description":"Laptop","serial_number":"SN1","location":"Room 12"}`
+      expect manager.get("/batches/1/sheet").body
+        == "tag,school\r\n10000004,Elm\r\n10000012,Elm\r\n"
+      expect listed(manager.get("/schools/1/assets"), "tag") == ["10000020"]
+      expect listed(manager.get("/schools/2/assets"), "tag") == ["10000012"]
+    },
+  )
 }

@@ -1,20 +1,25 @@
 // Finds the asset that a typed tag is on, or the issued tags that a mistyped one could have been.
+// Lists a school's equipment in the same form.
 import error
 import json { Json }
 import sql { Row }
 import unicode
-import server/db
+import server/db { Page, Tx }
 import server/http { SignedIn }
+import server/owned
 import server/row_ids { Id }
 import server/verbs { Verbs }
-import ./access { Schools }
+import ./access { Schools, User }
 import ./assets { Asset, Detail }
 import ./damm
 import ./numbering { Digits, Tag }
 import ./schools { School }
 import ./slips
 
-pub fn add_routes(edit router: http.Router<Text>) { router.read("GET /lookup", look_up) }
+pub fn add_routes(edit router: http.Router<Text>) {
+  router.read("GET /lookup", look_up)
+  router.query("GET /schools/:id/assets", list_assets)
+}
 
 data Typed is http.Query { tag: Text }
 
@@ -66,6 +71,16 @@ fn look_up(user: SignedIn<Text>, typed: Typed) -> Outcome {
   }
 
   if issued_among(user, [tag]).first() is some(found) { :found(found.entry()) } else { :not_issued }
+}
+
+fn list_assets(user: User, edit tx: Tx, id: Id<Schools>, paging: owned.Wanted<100>) -> Page<Entry> {
+  school = error.found(tx.find<School>(access.own_schools(user), id))
+  held: sql.Rows<EntryRow> = """
+    select number, school_id, {school.name}::text as school_name, description, serial_number, location
+    from {access.own_assets(user)} where school_id = by_index({school.id})
+    """
+  page = tx.page<EntryRow>(held, "number", paging.page())
+  Page { items: page.items.map(row => row.entry()), next: page.next }
 }
 
 // An issued tag, with the school that holds it and whatever was recorded under it.

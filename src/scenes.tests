@@ -15,14 +15,17 @@ pub const manager_email: Str = "office@district.example"
 pub const manager_password: Str = "the manager's password"
 pub const password: Str = "a technician's password"
 
-pub fn with_server(scene: fn()) {
-  settings = [
+pub fn settings() -> List<Text> {
+  [
     "MANAGER_EMAIL={manager_email}",
     "MANAGER_PASSWORD={manager_password}",
     "MAIL_FROM=tags@district.example",
     "SMTP={mail_relay_address("smtp")}",
   ]
-  test_db.run(main.main, database.Migrations.steps, settings: settings, scene)
+}
+
+pub fn with_server(scene: fn()) {
+  test_db.run(main.main, database.Migrations.steps, settings: settings(), scene)
 }
 
 // Lets time pass with the server down, which is much quicker to simulate.
@@ -105,6 +108,11 @@ pub fn order(by: TestClient, school_id: Int, count: Int) -> Reply {
 
 pub fn record(by: TestClient, tag: Str, description: Str) -> Reply {
   by.put("/assets/{tag}", json.object().put("description", description).finish())
+}
+
+// Returns one field of each item in a list's page.
+pub fn listed(page: Reply, field: Str) -> List<Text> {
+  List.filled_by(page.int_at("items.size"), i => page.text_at("items.{i}.{field}"))
 }
 
 // Sends a statement that doesn't come from the server, and returns why it was refused, if it was.

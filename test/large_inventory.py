@@ -78,6 +78,7 @@ try:
             (15, 200, "GET", f"/lookup?tag={mistyped}", None),
             (10, 200, "GET", f"/batches/{batch}/sheet", None),
             (100, 200, "GET", "/batches", None),
+            (100, 200, "GET", f"/schools/{school}/assets", None),
             (1, 201, "POST", "/batches", {"school_id": school, "count": 1}),
             (100, 201, "POST", "/batches", {"school_id": school, "count": 100}),
         ]:
