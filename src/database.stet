@@ -200,12 +200,24 @@ pub Migrations is db.Schema {
         create index asset_by_school on asset (school_id, number)
         """,
     ).block_rollback(),
-    db_rules.on_insert(
-      "asset_starts_where_ordered",
-      "asset",
+
+    // From db_rules, this would do some work for each tag that's issued.
+    db.step(
+      "add_asset_starts_where_ordered",
       """
-        new.school_id = (
-          select school_id from batch where id = (select batch_id from tag where number = new.number))
+        create function check_asset_against_batch() returns trigger language plpgsql as $$
+        begin
+          if (
+            select school_id = new.school_id from batch
+            where id = (select batch_id from tag where number = new.number)
+          ) is not true then
+            raise check_violation using constraint = tg_name, message = 'the rows break ' || tg_name;
+          end if;
+          return null;
+        end $$;
+
+        create trigger asset_starts_where_ordered after insert on asset
+          for each row execute function check_asset_against_batch()
         """,
     ),
     db_rules.on_delete("asset_is_never_deleted", "asset", "false"),
