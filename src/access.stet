@@ -53,6 +53,14 @@ Tags is tables.Shared { name = "tag" }
 pub type Assets {}
 Assets is tables.Shared { name = "asset" }
 
+pub type Transfers {}
+Transfers is tables.Shared { name = "transfer" }
+
+pub Transfers is row_ids.Table {
+  Key = Int
+  fn column() -> row_ids.Column { Transfers.whole().ids_in("id") }
+}
+
 // ## What everyone who is signed in may reach
 
 pub fn all_schools(_: SignedIn<Text>) -> sql.Rows<Schools> { Schools.rows().read_only() }
@@ -113,6 +121,21 @@ pub fn own_assets(user: User) -> sql.Writable<Assets, sql.Everyone> {
   if user.staff is not none { return Assets.rows() }
   Assets.rows()
     .restrict_to("school_id = by_index((select technician.school_id from {own_placement(user)}))")
+}
+
+// Those from the school, and those to it.
+pub fn own_transfers(user: User) -> sql.Writable<Transfers, sql.Everyone> {
+  if user.staff is not none { return Transfers.rows() }
+  Transfers.rows().where_any([
+    "from_school_id = by_index((select technician.school_id from {own_placement(user)}))",
+    "to_school_id = by_index((select technician.school_id from {own_placement(user)}))",
+  ])
+}
+
+pub fn outgoing_transfers(user: User) -> sql.Writable<Transfers, sql.Everyone> {
+  if user.staff is not none { return Transfers.rows() }
+  Transfers.rows()
+    .restrict_to("from_school_id = (select technician.school_id from {own_placement(user)})")
 }
 
 fn own_placement(user: User) -> sql.Rows<Technicians> {

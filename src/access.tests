@@ -12,11 +12,13 @@ fn set_up_school(name: Str) -> Customer {
   school = scenes.add_school(manager, "{name} school")
   technician = scenes.join(manager, "{name}@district.example", school).client
   spare = scenes.join(manager, "{name}.spare@district.example", school)
+  annex = scenes.add_school(manager, "{name} annex")
   for _ in 0..2 {
     batch = scenes.order(technician, school, 2)
     _ = technician.get("/batches/{batch.int_at("id")}/sheet")
     _ = scenes.record(technician, batch.text_at("first_tag"), "{name} laptop")
     _ = technician.get("/lookup?tag={batch.text_at("first_tag")}")
+    _ = scenes.send_tags(technician, school, annex, [batch.text_at("first_tag")])
   }
 
   _ = technician.get("/batches?after={technician.get("/batches?limit=1").text_at("next")}")

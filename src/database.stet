@@ -221,5 +221,24 @@ pub Migrations is db.Schema {
         """,
     ),
     db_rules.on_delete("asset_is_never_deleted", "asset", "false"),
+
+    // An asset names the pending transfer that it's in, so it can't be in two.
+    db.step(
+      "create_transfer",
+      """
+        create table transfer (
+          id bigserial primary key,
+          from_school_id bigint not null references school,
+          to_school_id bigint not null references school check (to_school_id <> from_school_id),
+          tags text[] not null,
+          status text not null default 'pending' check (status in ('pending', 'accepted', 'canceled')),
+          sent_at timestamptz not null default now(),
+          closed_at timestamptz check ((closed_at is null) = (status = 'pending')));
+        create index transfer_by_sender on transfer (from_school_id, id);
+        create index transfer_by_receiver on transfer (to_school_id, id);
+
+        alter table asset add column pending_transfer_id bigint references transfer
+        """,
+    ),
   ]
 }

@@ -22,6 +22,7 @@ import ./lookup
 import ./office
 import ./schools
 import ./technicians
+import ./transfers
 
 // Only the routes for getting in, and the readiness check, are open to the public.
 claim before http.Router.adds(_, route, _) {
@@ -41,6 +42,7 @@ fn add_routes(edit router: http.Router<Text>, sender: Text) {
   batches.add_routes(edit router)
   assets.add_routes(edit router)
   lookup.add_routes(edit router)
+  transfers.add_routes(edit router)
   router.background(() => account_mail.send_codes(sender))
   router.health("/healthz", () => true)
 }

@@ -110,6 +110,11 @@ pub fn record(by: TestClient, tag: Str, description: Str) -> Reply {
   by.put("/assets/{tag}", json.object().put("description", description).finish())
 }
 
+pub fn send_tags(by: TestClient, from: Int, to: Int, tags: [Text]) -> Reply {
+  schools = json.object().put("from_school_id", from).put("to_school_id", to)
+  by.post("/transfers", schools.put("tags", tags).finish())
+}
+
 // Returns one field of each item in a list's page.
 pub fn listed(page: Reply, field: Str) -> List<Text> {
   List.filled_by(page.int_at("items.size"), i => page.text_at("items.{i}.{field}"))

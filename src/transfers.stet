@@ -1,0 +1,97 @@
+// Moves equipment between schools. One school sends some tags, and still holds them until the other
+// accepts.
+import error
+import json { Json }
+import sql { Row }
+import server/db { Page, Tx }
+import server/http { Created }
+import server/owned
+import server/row
+import server/row_ids { Id }
+import server/verbs { Verbs }
+import ./access { Schools, Transfers, User }
+import ./numbering { Tag }
+import ./schools { School }
+
+pub fn add_routes(edit router: http.Router<Text>) {
+  router.change("POST /transfers", send)
+  router.read("GET /transfers", list_transfers)
+}
+
+const max_transfer_size = 1_000
+
+// These are texts, since one that isn't a tag is refused later, as one that the sender doesn't
+// hold.
+type TypedTags = List<Text>
+  where 1 <= it.size <= max_transfer_size and Set.of(it).size == it.size,
+    "must have 1 to 1,000 tags, with none repeated"
+
+data NewTransfer is Json { from_school_id: Id<Schools>, to_school_id: Id<Schools>, tags: TypedTags }
+
+type Status = pending | accepted | canceled
+Status is Row
+
+data Transfer is Row {
+  id: Id<Transfers>,
+  from_school_id: Id<Schools>,
+  to_school_id: Id<Schools>,
+  tags: List<Tag>,
+  status: Status,
+  sent_at: Moment,
+  closed_at: Moment?,
+}
+
+Transfer is Json { writes_null = true }
+
+fn send(user: User, edit tx: Tx, new: NewTransfer) -> Created<Transfer> {
+  error.check(new.from_school_id != new.to_school_id, "A school can't send to itself.")
+  sender = error.found(tx.find<School>(access.own_schools(user), new.from_school_id))
+  receiver = error.found(tx.find<School>(access.all_schools(user.caller), new.to_school_id))
+
+  tags = new.tags.sorted().filter_map(typed => Tag.read(typed))
+  check_sendable(new.tags, tx.all<HeldTag>("""
+    select holding.number, asset.number is not null as has_asset,
+      asset.pending_transfer_id is not null as is_pending
+    from {access.own_holdings(user)} holding
+    left join {access.own_assets(user)} on asset.number = holding.number
+    where holding.school_id = {sender.id} and holding.number = any({to_look_up(tags)})
+    """))
+
+  transfer = row.required(tx.execute_one<Transfer>("""
+    insert into {access.outgoing_transfers(user)} (from_school_id, to_school_id, tags)
+    values ({sender.id}, {receiver.id}, {tags}::text[]) returning *
+    """))
+  tx.execute("""
+    update {access.own_assets(user)} set pending_transfer_id = {transfer.id}
+    where number = any({to_look_up(tags)})
+    """)
+  Created(transfer)
+}
+
+// The subquery hides how many there are. Told of a thousand, Postgres would read the whole table.
+fn to_look_up(tags: [Tag]) -> sql.Fragment<Tag> { "(select {tags}::text[])::text[]" }
+
+data HeldTag is Row { number: Text, has_asset: Bool, is_pending: Bool }
+
+// Names the first tag that isn't held, or if they all are, the first that can't go. It's named as a
+// field, since an error's own message can't have text from the request.
+fn check_sendable(typed: [Text], held: [HeldTag]) {
+  by_number = Map.of(held, tag => (tag.number, tag))
+  if typed.first_where(text => not by_number.has(text)) is some(text) {
+    fail error.with_field(error.not_found("isn't held by the sending school"), text)
+  }
+
+  for text in typed {
+    if not by_number[text].has_asset {
+      fail error.with_field(error.conflict("has no asset", code: "no_asset"), text)
+    }
+
+    if by_number[text].is_pending {
+      fail error.with_field(error.conflict("is in a pending transfer", code: "in_transfer"), text)
+    }
+  }
+}
+
+fn list_transfers(user: User, paging: owned.Wanted<100>) -> Page<Transfer> {
+  db.page<Transfer>(access.own_transfers(user), "id desc", paging.page())
+}
