@@ -138,6 +138,14 @@ pub fn outgoing_transfers(user: User) -> sql.Writable<Transfers, sql.Everyone> {
     .restrict_to("from_school_id = (select technician.school_id from {own_placement(user)})")
 }
 
+// Either school can close a transfer, which ends its hold on these.
+pub fn assets_in_own_transfers(user: User) -> sql.Writable<Assets, sql.Everyone> {
+  Assets.rows().restrict_to(
+    "(select count(*) from {own_transfers(user)} where transfer.id = asset.pending_transfer_id) = 1",
+    after_write: "pending_transfer_id is null",
+  )
+}
+
 fn own_placement(user: User) -> sql.Rows<Technicians> {
   Technicians.rows().where("id = {user.caller.id}").read_only()
 }

@@ -18,8 +18,20 @@ fn set_up_school(name: Str) -> Customer {
     _ = technician.get("/batches/{batch.int_at("id")}/sheet")
     _ = scenes.record(technician, batch.text_at("first_tag"), "{name} laptop")
     _ = technician.get("/lookup?tag={batch.text_at("first_tag")}")
-    _ = scenes.send_tags(technician, school, annex, [batch.text_at("first_tag")])
+    _ = scenes.record(technician, batch.text_at("last_tag"), "{name} projector")
+    tags = [batch.text_at("first_tag"), batch.text_at("last_tag")]
+    _ = scenes.cancel(technician, scenes.send_tags(technician, school, annex, tags).int_at("id"))
   }
+
+  // The annex sends the school three tags. It accepts one, cancels one, and leaves one pending.
+  incoming = List.filled_by(3, _ => {
+    tag = scenes.order(manager, annex, 1).text_at("first_tag")
+    _ = scenes.record(manager, tag, "{name} drill")
+    scenes.send_tags(manager, annex, school, [tag]).int_at("id")
+  })
+
+  _ = scenes.accept(technician, incoming[0])
+  _ = scenes.cancel(technician, incoming[1])
 
   _ = technician.get("/batches?after={technician.get("/batches?limit=1").text_at("next")}")
   Customer {
@@ -31,11 +43,12 @@ fn set_up_school(name: Str) -> Customer {
 }
 
 // This finds each route by itself, including any that are added later.
-test "each route keeps schools apart, apart from the lookup and the list of schools" {
+test "each route keeps schools apart, apart from the lookup, the list of schools and sending to one" {
   set_time_limit(10m)
   access_test.run(scenes.with_server, set_up_school, [
     :shared("GET /schools"),
     :shared("GET /lookup"),
+    :shared_input("POST /transfers", "to_school_id"),
   ])
 }
 

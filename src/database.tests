@@ -163,7 +163,7 @@ const rows_before_transfers: Sql = """
   insert into asset values ('10000012', 'Laptop', 'SN1', 'Room 12'), ('10000020', 'Drill', null, null)
   """
 
-test "in a database from before transfers, each school holds what it ordered" {
+test "in a database from before transfers, each school holds what it ordered, and can send it" {
   old_steps = Migrations.steps[..steps_before_transfers]
   test_db.run(
     main.main,
@@ -181,6 +181,10 @@ test "in a database from before transfers, each school holds what it ordered" {
         == "tag,school\r\n10000004,Elm\r\n10000012,Elm\r\n"
       expect listed(manager.get("/schools/1/assets"), "tag") == ["10000020"]
       expect listed(manager.get("/schools/2/assets"), "tag") == ["10000012"]
+
+      sent = scenes.send_tags(manager, 2, 1, ["10000012"])
+      expect scenes.accept(manager, sent.int_at("id")).status() == 200
+      expect listed(manager.get("/schools/1/assets"), "tag") == ["10000012", "10000020"]
     },
   )
 }

@@ -115,6 +115,9 @@ pub fn send_tags(by: TestClient, from: Int, to: Int, tags: [Text]) -> Reply {
   by.post("/transfers", schools.put("tags", tags).finish())
 }
 
+pub fn accept(by: TestClient, id: Int) -> Reply { by.post("/transfers/{id}/accept", "") }
+pub fn cancel(by: TestClient, id: Int) -> Reply { by.post("/transfers/{id}/cancel", "") }
+
 // Returns one field of each item in a list's page.
 pub fn listed(page: Reply, field: Str) -> List<Text> {
   List.filled_by(page.int_at("items.size"), i => page.text_at("items.{i}.{field}"))

@@ -14,8 +14,10 @@ import ./numbering { Tag }
 import ./schools { School }
 
 pub fn add_routes(edit router: http.Router<Text>) {
-  router.change("POST /transfers", send)
+  router.change("POST /transfers", send_transfer)
   router.read("GET /transfers", list_transfers)
+  router.change("POST /transfers/:id/accept", accept_transfer)
+  router.change("POST /transfers/:id/cancel", cancel_transfer)
 }
 
 const max_transfer_size = 1_000
@@ -43,7 +45,7 @@ data Transfer is Row {
 
 Transfer is Json { writes_null = true }
 
-fn send(user: User, edit tx: Tx, new: NewTransfer) -> Created<Transfer> {
+fn send_transfer(user: User, edit tx: Tx, new: NewTransfer) -> Created<Transfer> {
   error.check(new.from_school_id != new.to_school_id, "A school can't send to itself.")
   sender = error.found(tx.find<School>(access.own_schools(user), new.from_school_id))
   receiver = error.found(tx.find<School>(access.all_schools(user.caller), new.to_school_id))
@@ -94,4 +96,45 @@ fn check_sendable(typed: [Text], held: [HeldTag]) {
 
 fn list_transfers(user: User, paging: owned.Wanted<100>) -> Page<Transfer> {
   db.page<Transfer>(access.own_transfers(user), "id desc", paging.page())
+}
+
+// An asset's location was a room at the old school.
+fn accept_transfer(user: User, edit tx: Tx, id: Id<Transfers>) -> Transfer {
+  (transfer, receiver) = find_as_receiver(edit tx, user, id)
+  accepted = close(edit tx, user, transfer, :accepted)
+  tx.execute("""
+    update {access.assets_in_own_transfers(user)}
+    set school_id = {receiver.id}, location = null, pending_transfer_id = null
+    where number = any({to_look_up(transfer.tags)})
+    """)
+  accepted
+}
+
+fn cancel_transfer(user: User, edit tx: Tx, id: Id<Transfers>) -> Transfer {
+  transfer = error.found(tx.find<Transfer>(access.own_transfers(user), id))
+  canceled = close(edit tx, user, transfer, :canceled)
+  tx.execute("""
+    update {access.assets_in_own_transfers(user)} set pending_transfer_id = null
+    where number = any({to_look_up(transfer.tags)})
+    """)
+  canceled
+}
+
+// A third school gets 404, and the sender 403.
+fn find_as_receiver(edit tx: Tx, user: User, id: Id<Transfers>) -> (Transfer, School) {
+  transfer = error.found(tx.find<Transfer>(access.own_transfers(user), id))
+  receiver = tx.find<School>(access.own_schools(user), transfer.to_school_id)
+    else fail error.forbidden("Only the receiving school can do that.")
+  (transfer, receiver)
+}
+
+fn close(edit tx: Tx, user: User, transfer: Transfer, status: Status) -> Transfer {
+  if transfer.status is not :pending {
+    fail error.conflict("That transfer is already {transfer.status}.", code: "not_pending")
+  }
+
+  row.required(tx.execute_one<Transfer>("""
+    update {access.own_transfers(user)} set status = {status}, closed_at = now()
+    where id = {transfer.id} returning *
+    """))
 }

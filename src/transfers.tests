@@ -1,6 +1,6 @@
 import keys { FakeKeys }
-import server/scenarios { Reply, TestClient }
-import ./scenes { listed, order, record, send_tags }
+import server/scenarios { Reply, TestClient, wait }
+import ./scenes { accept, cancel, listed, order, record, send_tags }
 
 with scenarios
 with Keys, KeyChecks = FakeKeys.with_keys([("DATABASE_URL", "".bytes)])
@@ -123,5 +123,123 @@ test "a transfer that's sent again under its idempotency key is made once" {
     expect again.status() == 201 and again.body == first.body
     expect send_tags(ann, oak, elm, [projector]).contains("key_reused")
     expect listed(ann.get("/transfers"), "status") == ["pending"]
+  })
+}
+
+test "only the receiver accepts a transfer, once, and then holds its tags" {
+  with_equipment(people => {
+    People { ann, eve, pat, .. } = people
+    sent = send_tags(ann, oak, elm, [laptop, projector])
+    id = sent.int_at("id")
+    expect accept(ann, id).status() == 403
+    expect accept(pat, id).status() == 404 and cancel(pat, id).status() == 404
+    expect accept(eve, 99).status() == 404 and cancel(eve, 99).status() == 404
+
+    wait(1m)
+    accepted = accept(eve, id)
+    expect accepted.status() == 200 and accepted.text_at("status") == "accepted"
+    expect accepted.text_at("sent_at") == sent.text_at("sent_at")
+    expect accepted.text_at("closed_at") > sent.text_at("sent_at")
+    expect accept(eve, id).status() == 409 and cancel(ann, id).status() == 409
+    expect accept(ann, id).status() == 403
+    expect accept(pat, id).status() == 404 and cancel(pat, id).status() == 404
+    expect ann.get("/transfers").json_at("items") == "[{accepted.body}]"
+
+    expect holder_of(pat, laptop) == "Elm Middle"
+    expect pat.get("/lookup?tag={laptop}").json_at("asset")
+      == `{"description":"Laptop","serial_number":"SN1","location":null}`
+    near = pat.get("/lookup?tag=10000021")
+    expect [0, 1].map(i => {
+      (near.text_at("suggestions.{i}.tag"), near.text_at("suggestions.{i}.school.name"))
+    }) == [(laptop, "Elm Middle"), (oaks_unused, "Oak High")]
+  })
+}
+
+test "the holder records, lists and sends on a tag, and the batch's sheet leaves it out" {
+  with_equipment(people => {
+    People { manager, ann, eve, .. } = people
+    _ = accept(eve, send_tags(ann, oak, elm, [laptop, projector]).int_at("id"))
+    expect put_laptop_in(ann, "Room 3").status() == 404
+    expect put_laptop_in(eve, "Room 3").status() == 204
+    expect put_laptop_in(manager, "Room 4").status() == 204
+    expect refusal(send_tags(ann, oak, pine, [laptop])) == (404, laptop)
+    expect listed(eve.get("/schools/{elm}/assets"), "tag") == [projector, laptop, drill]
+    expect ann.get("/schools/{elm}/assets").status() == 404
+    expect listed(ann.get("/schools/{oak}/assets"), "tag") == []
+
+    for by in [ann, manager] {
+      expect by.get("/batches/1/sheet").body == "tag,school\r\n10000020,Oak High\r\n"
+    }
+
+    expect eve.get("/batches/1/sheet").status() == 404
+    expect ann.get("/batches").int_at("items.0.count") == 3
+
+    _ = record(ann, oaks_unused, "Saw")
+    _ = accept(eve, send_tags(ann, oak, elm, [oaks_unused]).int_at("id"))
+    expect ann.get("/batches/1/sheet").body == "tag,school\r\n"
+  })
+}
+
+test "a canceled transfer moves nothing, and a tag can go back to the school that ordered it" {
+  with_equipment(people => {
+    People { manager, ann, eve, pat } = people
+    _ = accept(eve, send_tags(ann, oak, elm, [laptop, projector]).int_at("id"))
+    _ = put_laptop_in(eve, "Room 3")
+
+    to_pine = send_tags(eve, elm, pine, [laptop]).int_at("id")
+    canceled = cancel(pat, to_pine)
+    expect canceled.status() == 200 and canceled.text_at("status") == "canceled"
+    expect canceled.json_at("closed_at") != "null"
+    expect holder_of(pat, laptop) == "Elm Middle"
+    expect pat.get("/lookup?tag={laptop}").text_at("asset.location") == "Room 3"
+
+    // The closed transfer has no say over the next one.
+    to_oak = send_tags(eve, elm, oak, [laptop]).int_at("id")
+    expect accept(pat, to_pine).status() == 409 and cancel(pat, to_pine).status() == 409
+    expect accept(manager, to_oak).status() == 200
+    expect ann.get("/batches/1/sheet").body
+      == "tag,school\r\n10000012,Oak High\r\n10000020,Oak High\r\n"
+    expect listed(eve.get("/transfers"), "status") == ["accepted", "canceled", "accepted"]
+    expect eve.get("/transfers").int_at("items.0.to_school_id") == oak
+    expect [ann, pat].map(by => by.get("/transfers").int_at("items.size")) == [2, 1]
+    expect order(ann, oak, 1).text_at("first_tag") == "10000057"
+  })
+}
+
+test "a school's transfers, from it and to it, are listed newest first, a hundred at a time" {
+  with_equipment(people => {
+    People { ann, eve, .. } = people
+    ids = List.filled_by(101, i => {
+      sent = if i % 3 == 0 {
+        send_tags(eve, elm, oak, [drill])
+      } else {
+        send_tags(ann, oak, pine, [laptop])
+      }
+
+      cancel(ann, sent.int_at("id")).int_at("id")
+    })
+
+    first = ann.get("/transfers")
+    expect List.filled_by(first.int_at("items.size"), i => first.int_at("items.{i}.id"))
+      == ids[1..].reversed()
+    rest = ann.get("/transfers?after={first.text_at("next")}")
+    expect rest.int_at("items.size") == 1 and rest.int_at("items.0.id") == ids[0]
+  })
+}
+
+test "a technician who's moved has only their new school's transfers, and not those they sent" {
+  with_equipment(people => {
+    cy = scenes.join(people.manager, "cy@oak.example", oak)
+    oaks = send_tags(cy.client, oak, elm, [laptop]).int_at("id")
+    pines = send_tags(people.eve, elm, pine, [drill]).int_at("id")
+    to_pine = json.object().put("school_id", pine).finish()
+    expect people.manager.put("/technicians/{cy.id}/school", to_pine).status() == 204
+
+    expect cancel(cy.client, oaks).status() == 404
+    expect send_tags(cy.client, oak, elm, [projector]).status() == 404
+    expect cy.client.get("/schools/{oak}/assets").status() == 404
+    expect listed(cy.client.get("/transfers"), "tags.0") == [drill]
+    expect accept(cy.client, pines).status() == 200
+    expect accept(people.eve, oaks).status() == 200
   })
 }
