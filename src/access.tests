@@ -31,6 +31,7 @@ fn set_up_school(name: Str) -> Customer {
   })
 
   _ = scenes.accept(technician, incoming[0])
+  _ = technician.get("/transfers/{incoming[0]}/sheet")
   _ = scenes.cancel(technician, incoming[1])
 
   _ = technician.get("/batches?after={technician.get("/batches?limit=1").text_at("next")}")

@@ -1,5 +1,4 @@
 // Issues tags to a school, a batch at a time, and hands each batch over as a label sheet.
-import csv
 import error
 import json { Json }
 import sql { Row }
@@ -8,9 +7,9 @@ import server/http { Created }
 import server/owned
 import server/row
 import server/row_ids { Id }
-import server/sheets
 import server/verbs { Verbs }
 import ./access { Batches, Schools, User }
+import ./labels
 import ./numbering { Tag }
 import ./schools { School }
 
@@ -97,10 +96,5 @@ fn download_sheet(user: User, edit tx: Tx, id: Id<Batches>) -> http.Response {
     select number from {access.own_holdings(user)} holding
     where batch_id = {id} and school_id = {school.id} order by number
     """)
-
-  // A sheet for people would put a ' before each tag, and the printer would print it.
-  var sheet = csv.Writer.for_programs(',')
-  sheet.write_row(["tag", "school"])
-  for tag in tags { sheet.write_row(["{tag}", school.name]) }
-  sheets.download("batch-{id}.csv", sheet)
+  labels.sheet("batch-{id}.csv", school, tags)
 }

@@ -10,6 +10,7 @@ import server/row
 import server/row_ids { Id }
 import server/verbs { Verbs }
 import ./access { Schools, Transfers, User }
+import ./labels
 import ./numbering { Tag }
 import ./schools { School }
 
@@ -18,6 +19,7 @@ pub fn add_routes(edit router: http.Router<Text>) {
   router.read("GET /transfers", list_transfers)
   router.change("POST /transfers/:id/accept", accept_transfer)
   router.change("POST /transfers/:id/cancel", cancel_transfer)
+  router.query("GET /transfers/:id/sheet", download_sheet)
 }
 
 const max_transfer_size = 1_000
@@ -118,6 +120,20 @@ fn cancel_transfer(user: User, edit tx: Tx, id: Id<Transfers>) -> Transfer {
     where number = any({to_look_up(transfer.tags)})
     """)
   canceled
+}
+
+// Labels bear a school's name, so the receiver needs new ones.
+fn download_sheet(user: User, edit tx: Tx, id: Id<Transfers>) -> http.Response {
+  (transfer, receiver) = find_as_receiver(edit tx, user, id)
+  if transfer.status is not :accepted {
+    fail error.conflict("That transfer is {transfer.status}.", code: "not_accepted")
+  }
+
+  tags = tx.all<Tag>("""
+    select number from {access.own_holdings(user)} holding
+    where number = any({to_look_up(transfer.tags)}) and school_id = {receiver.id} order by number
+    """)
+  labels.sheet("transfer-{id}.csv", receiver, tags)
 }
 
 // A third school gets 404, and the sender 403.

@@ -243,3 +243,34 @@ test "a technician who's moved has only their new school's transfers, and not th
     expect accept(people.eve, oaks).status() == 200
   })
 }
+
+test "an accepted transfer's sheet gives the receiver labels for the tags that it still holds" {
+  with_equipment(people => {
+    People { manager, ann, eve, pat } = people
+    everyone = [manager, eve, ann, pat]
+    canceled = cancel(ann, send_tags(ann, oak, elm, [laptop]).int_at("id")).int_at("id")
+    id = send_tags(ann, oak, elm, [laptop, projector]).int_at("id")
+    path = "/transfers/{id}/sheet"
+    expect everyone.map(by => by.get(path).status()) == [409, 409, 403, 404]
+
+    _ = accept(eve, id)
+    expect everyone.map(by => by.get(path).status()) == [200, 200, 403, 404]
+    expect everyone.map(by => by.get("/transfers/{canceled}/sheet").status())
+      == [409, 409, 403, 404]
+    sheet = eve.get(path)
+    expect sheet.body == "tag,school\r\n10000004,Elm Middle\r\n10000012,Elm Middle\r\n"
+    expect sheet.header("content-type") == "text/csv; charset=utf-8"
+    expect sheet.header("content-disposition").contains("transfer-{id}.csv")
+
+    onward = send_tags(eve, elm, oak, [laptop]).int_at("id")
+    expect eve.get(path).body == sheet.body
+    _ = accept(manager, onward)
+    for by in [eve, manager] {
+      expect by.get(path).body == "tag,school\r\n10000004,Elm Middle\r\n"
+    }
+
+    _ = accept(eve, send_tags(ann, oak, elm, [laptop]).int_at("id"))
+    expect eve.get(path).body == sheet.body
+    expect ann.get("/transfers/{onward}/sheet").body == "tag,school\r\n"
+  })
+}
