@@ -240,5 +240,70 @@ pub Migrations is db.Schema {
         alter table asset add column pending_transfer_id bigint references transfer
         """,
     ),
+
+    // With the next two steps, these let an asset change school only as its transfer is accepted.
+    db_rules.on_update(
+      "transfer_closes_once",
+      "transfer",
+      """
+        old.status = 'pending' and new.id = old.id and new.tags = old.tags
+          and new.from_school_id = old.from_school_id and new.to_school_id = old.to_school_id
+          and new.sent_at = old.sent_at
+        """,
+    ),
+    db_rules.on_delete("transfer_is_never_deleted", "transfer", "false"),
+
+    // An asset can join a pending transfer that its holder sent it in, or leave a closed one for
+    // the school that the outcome gives. Recording it doesn't run this.
+    db.step(
+      "add_asset_follows_transfer",
+      """
+        create function check_asset_against_transfer() returns trigger language plpgsql as $$
+        begin
+          if (new.number = old.number and case when old.pending_transfer_id is null then (
+            select status = 'pending' and new.number = any(tags)
+              and old.school_id = from_school_id and new.school_id = from_school_id
+            from transfer where id = new.pending_transfer_id
+          ) else (
+            select new.pending_transfer_id is null and new.school_id =
+              case status when 'accepted' then to_school_id when 'canceled' then from_school_id end
+            from transfer where id = old.pending_transfer_id
+          ) end) is not true then
+            raise check_violation using constraint = tg_name, message = 'the rows break ' || tg_name;
+          end if;
+          return null;
+        end $$;
+
+        create trigger asset_follows_transfer after update on asset for each row
+          when ((new.number, new.school_id, new.pending_transfer_id)
+            is distinct from (old.number, old.school_id, old.pending_transfer_id))
+          execute function check_asset_against_transfer();
+
+        create trigger asset_starts_in_no_transfer after insert on asset for each row
+          when (new.pending_transfer_id is not null)
+          execute function check_asset_against_transfer()
+        """,
+    ),
+
+    // By the commit, all of a new transfer's assets have joined it, and all of a closed one's have
+    // left.
+    db.step(
+      "add_transfer_is_whole",
+      """
+        create function check_transfer_against_assets() returns trigger language plpgsql as $$
+        begin
+          if (tg_op = 'INSERT' and new.status <> 'pending') or (
+            select count(*) from asset
+            where number = any((select new.tags)::text[]) and pending_transfer_id = new.id
+          ) <> (case when new.status = 'pending' then cardinality(new.tags) else 0 end) then
+            raise check_violation using constraint = tg_name, message = 'the rows break ' || tg_name;
+          end if;
+          return null;
+        end $$;
+
+        create constraint trigger transfer_is_whole after insert or update on transfer
+          initially deferred for each row execute function check_transfer_against_assets()
+        """,
+    ),
   ]
 }

@@ -65,7 +65,7 @@ test "the database's check agrees with the program's" {
   })
 }
 
-test "nothing can hand a tag to another school" {
+test "nothing can change which school ordered a tag" {
   with_district(district => {
     _ = order(district.ann, district.oak, 1)
     elms = order(district.bo, district.elm, 1).int_at("id")
@@ -147,6 +147,96 @@ test "an asset starts at the school that ordered its tag, and is never deleted" 
     )
     expect scenes.record(district.ann, "10000004", "Drill").status() == 204
     expect is_refused_by("asset_is_never_deleted", "delete from asset")
+  })
+}
+
+// Oak (1) holds 10000004, 10000012 and 10000020. It has sent the first two to Elm (2), in
+// transfer 1.
+fn with_pending_transfer(scene: fn(scenes.District)) {
+  with_district(district => {
+    _ = order(district.ann, district.oak, 4)
+    for tag in ["10000004", "10000012", "10000020"] {
+      _ = scenes.record(district.ann, tag, "Drill")
+    }
+
+    _ = scenes.send_tags(district.ann, district.oak, district.elm, ["10000004", "10000012"])
+    scene(district)
+  })
+}
+
+// Closes transfer 1 and changes the assets with these numbers in one statement, as another program
+// might.
+fn forged_close(status: Str, school: Int, numbers: [Str]) -> sql.Statement {
+  """
+    with closed as (update transfer set status = {status}, closed_at = now() where id = 1)
+    update asset set school_id = {school}, pending_transfer_id = null where number = any({numbers})
+    """
+}
+
+fn forged_transfer(from: Int, to: Int, tags: [Str], joined: [Str]) -> sql.Statement {
+  """
+    with sent as (
+      insert into transfer (from_school_id, to_school_id, tags) values ({from}, {to}, {tags}::text[])
+      returning id)
+    update asset set pending_transfer_id = (select id from sent) where number = any({joined})
+    """
+}
+
+test "an asset only changes school as its transfer is accepted, with all of that transfer's tags" {
+  with_pending_transfer(district => {
+    (a, b, c) = ("10000004", "10000012", "10000020")
+    forgeries: List<sql.Statement> = [
+      "update asset set school_id = 2 where number = {a}",
+      "update asset set school_id = 2 where number = {c}",
+      "update asset set school_id = 2, pending_transfer_id = null where number <> {c}",
+      "update asset set pending_transfer_id = null",
+      "update asset set number = '10000036' where number = {c}",
+      forged_close("canceled", 2, [a, b]),
+      forged_close("accepted", 1, [a, b]),
+      forged_close("accepted", 2, [a, b, c]),
+    ]
+    for forged in forgeries { expect is_refused_by("asset_follows_transfer", forged) }
+
+    expect is_refused_by("transfer_is_whole", forged_close("accepted", 2, [a]))
+    expect is_refused_by("transfer_is_whole", forged_close("canceled", 1, []))
+    expect refusal_of(forged_close("accepted", 2, [a, b])) is none
+    expect listed(district.bo.get("/schools/2/assets"), "tag") == [a, b]
+  })
+}
+
+test "a transfer starts out pending, with tags that its sender holds and that are in no other" {
+  with_pending_transfer(_ => {
+    (a, c, unused) = ("10000004", "10000020", "10000036")
+    expect is_refused_by("asset_follows_transfer", forged_transfer(2, 1, [c], [c]))
+    expect is_refused_by("asset_follows_transfer", forged_transfer(1, 2, [a], [a]))
+    expect is_refused_by("asset_follows_transfer", "update asset set pending_transfer_id = 1")
+    expect is_refused_by(
+      "asset_starts_in_no_transfer",
+      "insert into asset (number, school_id, description, pending_transfer_id) values ({unused}, 1, 'Saw', 1)",
+    )
+    for tags in [[a, c], [c, c], [c, unused]] {
+      expect is_refused_by("transfer_is_whole", forged_transfer(1, 2, tags, [c]))
+    }
+
+    expect is_refused_by(
+      "transfer_is_whole",
+      """
+        insert into transfer (from_school_id, to_school_id, tags, status, closed_at)
+        values (1, 2, array[{c}], 'accepted', now())
+        """,
+    )
+    expect refusal_of(forged_transfer(1, 2, [c], [c])) is none
+  })
+}
+
+test "a transfer can't be redirected or deleted, and never changes once it's closed" {
+  with_pending_transfer(district => {
+    pine = scenes.add_school(district.manager, "Pine")
+    expect is_refused_by("transfer_closes_once", "update transfer set to_school_id = {pine}")
+    expect is_refused_by("transfer_closes_once", "update transfer set tags = tags[1:1]")
+    expect scenes.cancel(district.bo, 1).status() == 200
+    expect is_refused_by("transfer_closes_once", "update transfer set status = 'accepted'")
+    expect is_refused_by("transfer_is_never_deleted", "delete from transfer")
   })
 }
 
