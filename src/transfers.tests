@@ -1,4 +1,5 @@
 import keys { FakeKeys }
+import tasks
 import server/scenarios { Reply, TestClient, wait }
 import ./scenes { accept, cancel, listed, order, record, send_tags }
 
@@ -272,5 +273,90 @@ test "an accepted transfer's sheet gives the receiver labels for the tags that i
     _ = accept(eve, send_tags(ann, oak, elm, [laptop]).int_at("id"))
     expect eve.get(path).body == sheet.body
     expect ann.get("/transfers/{onward}/sheet").body == "tag,school\r\n"
+  })
+}
+
+// ## Races and crashes
+
+fn holders(by: TestClient) -> List<Text> { [projector, laptop].map(tag => holder_of(by, tag)) }
+
+test "of two transfers that share a tag and are sent at once, one is made" {
+  set_time_limit(5m)
+  with_equipment(people => {
+    statuses = simulate(only: [], () => {
+      tasks.all(
+        () => send_tags(people.ann, oak, elm, [projector, laptop]).status(),
+        () => send_tags(people.manager, oak, pine, [laptop]).status(),
+      )
+    })
+
+    expect statuses is (201, 409) | (409, 201)
+    expect listed(people.manager.get("/transfers"), "status") == ["pending"]
+  })
+}
+
+test "a transfer that's accepted and canceled at once is one or the other, for all of its tags" {
+  set_time_limit(5m)
+  with_equipment(people => {
+    id = send_tags(people.ann, oak, elm, [projector, laptop]).int_at("id")
+    statuses = simulate(only: [], () => {
+      tasks.all(() => accept(people.eve, id).status(), () => cancel(people.ann, id).status())
+    })
+
+    expect statuses is (200, 409) | (409, 200)
+    (status, school) = if statuses.0 == 200 {
+      ("accepted", "Elm Middle")
+    } else {
+      ("canceled", "Oak High")
+    }
+
+    expect listed(people.ann.get("/transfers"), "status") == [status]
+    expect holders(people.ann) == [school, school]
+  })
+}
+
+test "the sender can't record a room, or send a tag elsewhere, just as it's accepted" {
+  set_time_limit(5m)
+  with_equipment(people => {
+    id = send_tags(people.ann, oak, elm, [projector, laptop]).int_at("id")
+    statuses = simulate(only: [], () => {
+      tasks.all(
+        () => accept(people.eve, id).status(),
+        () => put_laptop_in(people.ann, "Room 13").status(),
+        () => send_tags(people.ann, oak, pine, [laptop]).status(),
+      )
+    })
+
+    expect statuses is (200, 204 | 404, 409 | 404)
+    expect holders(people.ann) == ["Elm Middle", "Elm Middle"]
+    expect people.eve.get("/lookup?tag={laptop}").json_at("asset.location") == "null"
+  })
+}
+
+test "whatever fails, a transfer that's sent again is made once" {
+  set_time_limit(5m)
+  with_equipment(people => {
+    ann = people.ann.with_header("idempotency-key", "first")
+    _ = simulate(() => send_tags(ann, oak, elm, [projector, laptop]))
+    id = send_tags(ann, oak, elm, [projector, laptop]).int_at("id")
+    expect listed(ann.get("/transfers"), "status") == ["pending"]
+    expect accept(people.eve, id).status() == 200
+    expect holders(ann) == ["Elm Middle", "Elm Middle"]
+  })
+}
+
+test "whatever fails as a transfer is accepted, all of its tags move or none does" {
+  set_time_limit(5m)
+  with_equipment(people => {
+    id = send_tags(people.ann, oak, elm, [projector, laptop]).int_at("id")
+    reply = simulate(() => accept(people.eve, id))
+
+    // Canceling settles it, even if the first request is still on its way.
+    was_accepted = cancel(people.ann, id).status() == 409
+    if reply.end is :status(200) { expect was_accepted }
+    school = if was_accepted { "Elm Middle" } else { "Oak High" }
+    expect holders(people.ann) == [school, school]
+    expect people.ann.get("/lookup?tag={laptop}").json_at("asset.location")
+      == if was_accepted { "null" } else { `"Room 12"` }
   })
 }
