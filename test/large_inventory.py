@@ -1,6 +1,6 @@
 #!/usr/bin/env python3
-# Checks that a request's work doesn't grow with the inventory. It counts the rows that Postgres
-# reads, which doesn't depend on how fast the machine is.
+# Checks that a request's work doesn't grow with the inventory or past transfers. It counts the rows
+# that Postgres reads, which doesn't depend on how fast the machine is.
 from service import MANAGER, PORTS, call, join, sql, start, stop_all, wait_for
 
 # Postgres plans a statement anew at its first few uses, and may then settle on another plan.
@@ -32,6 +32,32 @@ def add_old_batches(school_id, count):
         """)
 
 
+def add_old_transfers(sender, receiver, count):
+    """Adds that many canceled transfers, each of one tag."""
+    sql(f"""
+        with sent as (
+          insert into transfer (from_school_id, to_school_id, tags)
+          select {sender}, {receiver}, array[number] from asset where school_id = {sender} limit {count}
+          returning id, tags)
+        update asset set pending_transfer_id = sent.id from sent where number = sent.tags[1];
+
+        begin;
+        update transfer set status = 'canceled', closed_at = now() where status = 'pending';
+        update asset set pending_transfer_id = null where pending_transfer_id is not null;
+        commit;
+
+        analyze transfer, asset
+        """)
+
+
+def send_and_close(sender, receiver, tags, how):
+    """Each end is a school and the token of someone there. Returns the transfer's id."""
+    body = {"from_school_id": sender[0], "to_school_id": receiver[0], "tags": tags}
+    transfer = call(201, "POST", "/transfers", sender[1], body)["id"]
+    call(200, "POST", f"/transfers/{transfer}/{how}", receiver[1])
+    return transfer
+
+
 def rows_read_so_far():
     """A connection reports its counts as it ends, so this stops the server."""
     stop_all()
@@ -42,27 +68,30 @@ def rows_read_so_far():
     wait_for(lambda: int(sql(others)) == 0, "the server's connections to end")
     return int(sql("""
         select sum(seq_tup_read + idx_tup_fetch) from pg_stat_user_tables
-        where relname in ('batch', 'tag', 'asset')
+        where relname in ('batch', 'tag', 'asset', 'transfer')
         """))
 
 
-def rows_read_by(*request):
+def rows_read_by(send, *request):
     before = rows_read_so_far()
     start(PORTS[0])
     for _ in range(REPEATS):
-        call(*request)
+        send(*request)
     return (rows_read_so_far() - before) / REPEATS
 
 
 try:
     start(PORTS[0])
     manager = call(200, "POST", "/login", body=MANAGER)["token"]
-    oak, elm = (call(201, "POST", "/schools", manager, {"name": name})["id"] for name in ["Oak", "Elm"])
+    names = ["Oak", "Elm", "Pine"]
+    oak, elm, pine = (call(201, "POST", "/schools", manager, {"name": name})["id"] for name in names)
     ann, bo = join(manager, "ann@oak.example", oak), join(manager, "bo@elm.example", elm)
 
-    # Elm's few batches are older than Oak's many.
+    # Elm's few batches and transfers are older than Oak's many.
     add_old_batches(elm, 2)
     add_old_batches(oak, 5_000)
+    add_old_transfers(elm, oak, 2)
+    add_old_transfers(oak, pine, 5_000)
 
     too_costly = []
     for who, token, school in [("Ann", ann, oak), ("Bo", bo, elm), ("the manager", manager, oak)]:
@@ -79,13 +108,35 @@ try:
             (10, 200, "GET", f"/batches/{batch}/sheet", None),
             (100, 200, "GET", "/batches", None),
             (100, 200, "GET", f"/schools/{school}/assets", None),
+            (100, 200, "GET", "/transfers", None),
             (1, 201, "POST", "/batches", {"school_id": school, "count": 1}),
             (100, 201, "POST", "/batches", {"school_id": school, "count": 100}),
         ]:
-            read = rows_read_by(status, method, path, token, body)
+            read = rows_read_by(call, status, method, path, token, body)
             assert read > 0, "Postgres isn't counting the rows that it reads"
             if read > 90 + 10 * things:
                 too_costly.append(f"{method} {path} by {who} read {read:.0f} rows")
+
+    # Each way between Oak and Elm, with the fewest tags and the most.
+    oaks = sql(f"select number from asset where school_id = {oak} order by number").split()
+    for who, at_oak, at_elm in [("technicians", ann, bo), ("the manager", manager, manager)]:
+        for tags in [oaks[-1:], oaks[::50]]:
+            ends = (oak, at_oak), (elm, at_elm)
+
+            def there_and_back():
+                send_and_close(*ends, tags, "accept")
+                return send_and_close(*reversed(ends), tags, "accept")
+
+            start(PORTS[0])
+            sheet = f"/transfers/{there_and_back()}/sheet"
+            for what, requests, send in [
+                ("sending and accepting", 4, there_and_back),
+                ("sending and canceling", 2, lambda: send_and_close(*ends, tags, "cancel")),
+                ("the sheet", 1, lambda: call(200, "GET", sheet, at_oak)),
+            ]:
+                read = rows_read_by(send) / requests
+                if read > 90 + 10 * len(tags):
+                    too_costly.append(f"{what} of {len(tags)} tags by {who} read {read:.0f} rows")
 
     assert not too_costly, "\n".join(too_costly)
 finally:

@@ -1,0 +1,72 @@
+#!/usr/bin/env python3
+# Races the largest transfers between two copies of the built server, which share one database.
+from concurrent.futures import ThreadPoolExecutor
+
+from service import MANAGER, PORTS, call, join, send, start, stop_all
+
+
+def at_once(*requests):
+    """Sends each to the next copy, and returns their statuses and replies."""
+    with ThreadPoolExecutor(len(requests)) as pool:
+        return list(pool.map(lambda i: send("POST", *requests[i], port=PORTS[i % 2]), range(len(requests))))
+
+
+def pages_of(school):
+    pages, query = [], ""
+    while True:
+        page = call(200, "GET", f"/schools/{school}/assets{query}", technician[school])
+        pages.append([entry["tag"] for entry in page["items"]])
+        if not page.get("next"):
+            return pages
+        query = f"?after={page['next']}"
+
+
+def transfer(sender, receiver, tags):
+    body = {"from_school_id": sender, "to_school_id": receiver, "tags": tags}
+    return "/transfers", technician[sender], body
+
+
+def on_sheet(path, school):
+    return [line.split(",")[0] for line in call(200, "GET", path, technician[school]).splitlines()[1:]]
+
+
+try:
+    for port in PORTS:
+        start(port)
+    manager = call(200, "POST", "/login", body=MANAGER)["token"]
+    schools = [call(201, "POST", "/schools", manager, {"name": name})["id"] for name in ["Oak", "Elm", "Pine"]]
+    technician = {school: join(manager, f"{school}@district.example", school) for school in schools}
+
+    holder = schools[0]
+    batch = call(201, "POST", "/batches", manager, {"school_id": holder, "count": 1000})
+    tags = on_sheet(f"/batches/{batch['id']}/sheet", holder)
+    for tag in tags:
+        call(204, "PUT", f"/assets/{tag}", manager, {"description": "Laptop", "location": "Room 12"})
+
+    for _ in range(6):
+        first, second = (school for school in schools if school != holder)
+        replies = at_once(transfer(holder, first, tags), transfer(holder, second, tags[::-1]))
+        assert sorted(status for status, _ in replies) == [201, 409], replies
+        sent = next(reply for status, reply in replies if status == 201)
+        assert sent["tags"] == tags
+
+        path, receiver = f"/transfers/{sent['id']}", sent["to_school_id"]
+        replies = at_once((f"{path}/accept", technician[receiver]), (f"{path}/cancel", technician[holder]))
+        assert sorted(status for status, _ in replies) == [200, 409], replies
+        if replies[0][0] == 200:
+            holder = receiver
+            assert on_sheet(f"{path}/sheet", holder) == tags
+
+        for school in schools:
+            in_ten_pages = [tags[at:at + 100] for at in range(0, 1000, 100)]
+            assert pages_of(school) == (in_ten_pages if school == holder else [[]])
+
+    # Transfers that share no tag all succeed, though Postgres may see them as conflicting.
+    receiver = next(school for school in schools if school != holder)
+    replies = at_once(*(transfer(holder, receiver, tags[i::20]) for i in range(20)))
+    assert [status for status, _ in replies] == [201] * 20, replies
+    replies = at_once(*((f"/transfers/{sent['id']}/accept", technician[receiver]) for _, sent in replies))
+    assert [status for status, _ in replies] == [200] * 20, replies
+    assert sum(pages_of(receiver), []) == tags
+finally:
+    stop_all()
