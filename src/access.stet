@@ -106,8 +106,11 @@ pub fn own_batches(user: User) -> sql.Writable<Batches, sql.Everyone> {
 
 // Includes those that are now held elsewhere.
 pub fn ordered_tags(user: User) -> sql.Writable<Tags, sql.Everyone> {
-  Tags.rows()
-    .restrict_to("(select count(*) from {own_batches(user)} where batch.id = tag.batch_id) = 1")
+  if user.staff is not none { return Tags.rows() }
+  Tags.rows().restrict_to("""
+    (select batch.school_id from {all_batches(user.caller)} where batch.id = tag.batch_id)
+      = (select technician.school_id from {own_placement(user)})
+    """)
 }
 
 pub fn own_holdings(user: User) -> sql.Rows<Holding> {
