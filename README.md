@@ -43,22 +43,32 @@ office back.
 
 ### Restoring a backup
 Keep the service's log, which has a line for each order, such as `issued batch 7, with tags
-10000004 to 10000020`. After any restore, and before you start the service, run these statements.
-LAST_BATCH and LAST_TAG are the highest batch and tag in the log of any copy, here 7 and 10000020.
+10000004 to 10000020`, and for each transfer, such as `sent transfer 4, of 2 tags from school 1 to
+school 2` and then `accepted transfer 4`. After any restore, and before you start the service, run
+these statements. LAST_BATCH, LAST_TAG and LAST_TRANSFER are the highest of each in the log of any
+copy, here 7, 10000020 and 4. If there has been no transfer, LAST_TRANSFER is 0.
 
     update st_origin set is_copy = true;
     update tag_counter set next_serial = greatest(next_serial, LAST_TAG / 10 + 1) + 10000;
     select setval('batch_id_seq', greatest(max(id), LAST_BATCH) + 100) from batch;
+    select setval('transfer_id_seq', greatest(max(id), LAST_TRANSFER) + 100) from transfer;
 
 The first ends every session and code, since the backup has some that were ended or used since.
-The others keep a tag or a batch's id from being given out again. They leave a gap, because the log
-can miss an order that was saved just as the service or the database failed. Check LAST_TAG first,
-since the counter can never be lowered.
+The others keep a tag, or a batch's or a transfer's id, from being given out again. They leave a gap,
+because the log can miss one that was saved just as the service or the database failed. Check
+LAST_TAG first, since the counter can never be lowered. A backup from before this service had
+transfers has no table for them, so run the last statement just after the start.
 
 All else that was done after the backup is undone. So before you let technicians back in, disable
 and move them again, and invite again any who are listed as `invited`. Anyone who changed their
 password has the old one back, and should reset it. A label from a lost batch is looked up as
 `not_issued` and can't have an asset, so replace it.
+
+Transfers go back to how they were at the backup, and so does who holds each tag, and in which room.
+One that was sent since is gone, and gets 404. One that was pending then is pending again, even if it
+has since been accepted or canceled, so close it the same way again. Equipment that has moved since
+is looked up at its old school, whatever its new label says, until it's sent and accepted again. The
+log says which schools to ask, but not which tags they moved.
 
 A handover since the backup is undone too. So start with `MANAGER_EMAIL` set, and with
 `MANAGER_PASSWORD` if the backup is older than that manager's account.

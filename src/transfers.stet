@@ -69,6 +69,11 @@ fn send_transfer(user: User, edit tx: Tx, new: NewTransfer) -> Created<Transfer>
     update {access.own_assets(user)} set pending_transfer_id = {transfer.id}
     where number = any({to_look_up(tags)})
     """)
+
+  // After a restore, the log is the only record of the transfers that the backup lacks.
+  tx.log_after_commit(
+    "sent transfer {transfer.id}, of {tags.size} tags from school {sender.id} to school {receiver.id}"
+  )
   Created(transfer)
 }
 
@@ -149,6 +154,7 @@ fn close(edit tx: Tx, user: User, transfer: Transfer, status: Status) -> Transfe
     fail error.conflict("That transfer is already {transfer.status}.", code: "not_pending")
   }
 
+  tx.log_after_commit("{status} transfer {transfer.id}")
   row.required(tx.execute_one<Transfer>("""
     update {access.own_transfers(user)} set status = {status}, closed_at = now()
     where id = {transfer.id} returning *

@@ -20,9 +20,11 @@ def restore(manager=MANAGER):
 
     readme = (Path(__file__).parent.parent / "README.md").read_text()
     statements = "\n".join(re.findall(r"^ +((?:update|select) .*;)$", readme, re.MULTILINE))
-    logged = re.findall(r"issued batch (\d+), with tags \d+ to (\d+)", Path("servers.log").read_text())
+    log = Path("servers.log").read_text()
+    logged = re.findall(r"issued batch (\d+), with tags \d+ to (\d+)", log)
     batch, tag = max(logged, key=lambda line: line[1], default=("0", "0"))
-    sql(statements.replace("LAST_BATCH", batch).replace("LAST_TAG", tag))
+    transfer = max(re.findall(r"sent transfer (\d+), of \d+ tags from school", log), key=int, default="0")
+    sql(statements.replace("LAST_BATCH", batch).replace("LAST_TAG", tag).replace("LAST_TRANSFER", transfer))
     start(PORTS[0], manager)
 
 
@@ -34,6 +36,11 @@ def choose_password(code):
     return send("POST", "/password", body={"code": code, "password": PASSWORD + " again"})[0]
 
 
+def send_tag(tag, sender, receiver):
+    body = {"from_school_id": sender, "to_school_id": receiver, "tags": [tag]}
+    return call(201, "POST", "/transfers", manager, body)
+
+
 try:
     start(PORTS[0])
     manager, logged_out = log_in(), log_in()
@@ -43,6 +50,10 @@ try:
     accepted, withdrawn = invite(manager, "cy@oak.example", oak), invite(manager, "di@oak.example", oak)
     order = {"school_id": oak, "count": 1000}
     kept = call(201, "POST", "/batches", manager, order)
+    elm = call(201, "POST", "/schools", manager, {"name": "Elm"})["id"]
+    laptop = kept["first_tag"]
+    call(204, "PUT", f"/assets/{laptop}", manager, {"description": "Laptop", "location": "Room 12"})
+    pending = send_tag(laptop, oak, elm)
 
     back_up()
     call(204, "POST", "/logout", logged_out)
@@ -54,8 +65,19 @@ try:
     # No label of these has been printed yet, though their sheets may have been fetched.
     lost = [call(201, "POST", "/batches", manager, order) for _ in range(15)][-1]
 
+    # These are more than the gap that the statements leave.
+    call(200, "POST", f"/transfers/{pending['id']}/accept", manager)
+    for _ in range(110):
+        lost_transfer = send_tag(laptop, elm, oak)
+        call(200, "POST", f"/transfers/{lost_transfer['id']}/cancel", manager)
+
     restore()
+    assert f"accepted transfer {pending['id']}" in Path("servers.log").read_text()
     manager = log_in()
+    assert call(200, "GET", "/transfers", manager)["items"] == [pending]
+    found = call(200, "GET", f"/lookup?tag={laptop}", manager)
+    assert (found["school"]["id"], found["asset"]["location"]) == (oak, "Room 12")
+    call(200, "POST", f"/transfers/{pending['id']}/accept", manager)
     assert call(200, "GET", "/batches", manager)["items"] == [kept]
     new = call(201, "POST", "/batches", manager, order)
     is_back = {
@@ -67,6 +89,7 @@ try:
         "a withdrawn invitation": choose_password(withdrawn) != 403,
         "an issued tag": new["first_tag"] <= lost["last_tag"],
         "a batch's id": new["id"] <= lost["id"],
+        "a transfer's id": send_tag(laptop, elm, oak)["id"] <= lost_transfer["id"],
     }
     assert not any(is_back.values()), [what for what in is_back if is_back[what]]
 
