@@ -2,7 +2,8 @@
 An HTTP service on Postgres that issues a school district's asset tags in batches, hands each batch
 over as a CSV sheet for the label printer, and looks tags up. A tag is eight digits, the last of
 which is a Damm check digit. If a typed tag fails the check, the lookup suggests the issued tags
-that are one slip away.
+that are one slip away. Schools record their equipment under its tags, list it, and transfer it to
+one another.
 
 ## Running it
 With Postgres 14 or later installed, this builds it and runs it on a development database:
@@ -40,6 +41,12 @@ office back.
 - If the address can't be made the manager's, the service exits with 2, names the setting that's
   wrong, and changes nobody's access. That covers a technician's address, text that isn't an address,
   and a new address whose password is missing or not allowed.
+
+### Upgrading from a version without transfers
+Stop every old copy before you start a new one. An old copy that's left running goes by the school
+that ordered a tag, so it would name that school in lookups and let it print tags that have moved. It
+can't record assets, and won't start again. The first start gives each asset to the school that ordered
+its tag, which took about five seconds for 500,000 of them.
 
 ### Restoring a backup
 Keep the service's log, which has a line for each order, such as `issued batch 7, with tags
@@ -87,18 +94,36 @@ A handover since the backup is undone too. So start with `MANAGER_EMAIL` set, an
     call "$api/lookup?tag=10000012"   # finds the laptop
     call "$api/lookup?tag=10000021"   # suggests 10000012 and 10000020
 
+Each tag is held by one school, which at first is the one that ordered it. This moves the laptop to
+another. The manager can act for both schools. Otherwise a technician at Oak High sends it, and one
+at Elm Middle does the rest.
+
+    call $api/schools --json '{"name": "Elm Middle"}'
+    call $api/transfers --json '{"from_school_id": 1, "to_school_id": 2, "tags": ["10000012"]}'
+    call $api/transfers                    # transfer 1 is pending, and Oak High still holds the laptop
+    call $api/transfers/1/accept -X POST   # or /cancel, which either school can do
+    call $api/transfers/1/sheet            # a new label: 10000012,Elm Middle
+    call $api/assets/10000012 -X PUT --json '{"description": "Laptop", "location": "Room 3"}'
+    call $api/schools/2/assets             # lists the laptop, in Room 3
+
 | Route | Who | |
 |-|-|-|
 | `POST /login` | Anyone | Takes `email` and `password`, and returns a bearer `token` |
 | `POST /forgot` | Anyone | Takes `email`, and mails a code if it has an account |
 | `POST /password` | Anyone | Takes an invitation's or a reset's `code`, and a new `password` |
 | `POST /logout` | Signed in | Ends the session |
-| `GET /lookup?tag=` | Signed in | Its `outcome` is `found` (with `tag`, `school` and `asset`), `not_issued`, or `mistyped` (with `suggestions`, each like a found tag) |
+| `GET /lookup?tag=` | Signed in | Its `outcome` is `found` (with `tag`, the `school` that holds it, and `asset`), `not_issued`, or `mistyped` (with `suggestions`, each like a found tag) |
 | `GET /schools` | Signed in | Lists the schools |
 | `POST /batches` | The school | Takes `school_id` and a `count` of up to 1,000. Send an `Idempotency-Key` header, so that a retry doesn't order a second batch |
 | `GET /batches` | The school | Lists its batches, newest first |
-| `GET /batches/:id/sheet` | The school | The label sheet, with the columns `tag` and `school` |
-| `PUT /assets/:tag` | The school | Takes `description`, and optionally `serial_number` and `location` |
+| `GET /batches/:id/sheet` | The school | The label sheet, with the columns `tag` and `school`. It leaves out tags that are now held elsewhere |
+| `PUT /assets/:tag` | The holding school | Takes `description`, and optionally `serial_number` and `location` |
+| `GET /schools/:id/assets` | The school | Lists the tags that it holds and that have an asset, in number order, each like a suggestion |
+| `POST /transfers` | The sending school | Takes `from_school_id`, `to_school_id` and up to 1,000 `tags` that have assets, and an `Idempotency-Key` as for a batch. Returns those three, with `id`, `status`, `sent_at` and `closed_at`. If a tag is refused, the `error` begins with it |
+| `GET /transfers` | The school | Lists those from it or to it, newest first, as `pending`, `accepted` or `canceled` |
+| `POST /transfers/:id/accept` | The receiving school | It then holds all of the tags, and each asset's `location` is null |
+| `POST /transfers/:id/cancel` | Either school | Nothing moves, and the tags can be sent again |
+| `GET /transfers/:id/sheet` | The receiving school | Once it's accepted, a label sheet of its tags that this school now holds |
 | `POST /schools` | Manager | Takes `name` |
 | `POST /technicians` | Manager | Takes `email` and `school_id`, and mails an invitation |
 | `GET /technicians` | Manager | Lists them, as `invited`, `active` or `disabled` |
@@ -134,9 +159,13 @@ pass as `?after=` if there are more.
 - No number is stored twice, and a tag is never changed or deleted. The counter never goes down, and
   can't be deleted.
 - A batch has exactly the tags from its first to its last, and its count is how many those are.
-- A batch is never changed or deleted, so a tag stays with the school that it was ordered for.
+- A batch is never changed or deleted. A tag with no asset is held by its batch's school.
+- An asset has exactly one school, starts at its batch's, and is never deleted. It changes school only
+  when a transfer from that school is accepted, in the same transaction as all of that transfer's tags.
+- A tag is in at most one pending transfer. A transfer's schools and tags never change, it's never
+  deleted, and once it's closed it never changes at all.
 
-When these rules were added, the tags that were already stored were put through the Damm check, but
+When the rules about tags were added, the tags that were already stored were put through the Damm check, but
 weren't compared with their batches or the counter. Writing tags by direct SQL isn't supported.
 
 **Checked by the compiler:** a statement gets each table from src/access.stet, only
@@ -150,8 +179,12 @@ src/office.stet can add a manager, or get the library's permission to change any
   compared with a plain list, after generated orders, assets and moves.
 - That batches take turns at the counter, through races, crashes and retries, and that a sheet has
   its batch's tags.
-- That the statements for restoring a backup keep sessions, codes and numbers from coming back.
-- That a request doesn't read the whole inventory.
+- Who may send, accept, cancel and print a transfer, the order of its refusals, and that accepting
+  clears the rooms. Lookups, lists and sheets are compared with a plain model after generated transfers.
+- That when requests about a transfer race, or the service crashes, each gets the right answer.
+- That each school holds what it ordered in a database from before transfers.
+- That the statements for restoring a backup keep sessions, codes, numbers and ids from coming back.
+- That a request doesn't read the whole inventory, or all past transfers.
 - That schools are kept apart, and that someone who's moved or disabled loses their access.
 - That a handover shuts out every other manager and nobody else, and that a refused start changes
   nobody's access. Generated starts are compared with a plain model, and every route is called as a
