@@ -42,7 +42,8 @@ None.
   sender that isn't the caller's; 404 for a tag that the sender doesn't hold; 409 for a tag that has
   no asset or is in a pending transfer. The last two name the first such tag, in the order given.
 - A transfer's tags are taken as they're written. Any other string, even a tag with a space around
-  it, is a tag that the sender doesn't hold.
+  it, is a tag that the sender doesn't hold. A body over 64 KiB gets 413, as on any route, and that
+  comes before the 400 for too many tags.
 - While a transfer is pending, the sender still holds its tags, and can record their assets.
 - A third school's technician gets 404 from every route about a transfer. The sender's technicians
   get 403 for accepting it, and for its sheet. Both come before any 409.
