@@ -32,6 +32,7 @@ type Action =
   | accept(Caller, Age)
   | cancel(Caller, Age)
   | record(Caller, Label)
+  | send_and_accept(Place, Label)
 
 type Actions = List<Action> where it.size <= 20
 
@@ -116,6 +117,10 @@ fn act(edit model: Model, clients: Clients, action: Action, room: Str) {
       reply = cancel(clients.of(by, model.moves[at].to), at + 1)
       expect reply.status() == model.close(by, at, "canceled")
     }
+    :send_and_accept(to, label) => {
+      act(edit model, clients, :send(:entitled, to, label, none), room)
+      act(edit model, clients, :accept(:entitled, 0), room)
+    }
     :record(by, label) => {
       asset = json.object().put("description", "Drill").put("location", room).finish()
       reply = clients.of(by, model.items[Int(label)].holder).put("/assets/{label.tag}", asset)
@@ -150,11 +155,13 @@ fn compare(model: Model, clients: Clients) {
   expect manager.get("/batches/1/sheet").body == model.sheet([:a, :b, :c], :oak)
   expect manager.get("/batches/2/sheet").body == model.sheet([:d], :elm)
   for at, move in model.moves {
-    sheet = clients.technicians[Int(move.to)].get("/transfers/{at + 1}/sheet")
-    if move.status == "accepted" {
-      expect sheet.body == model.sheet(move.labels, move.to)
-    } else {
-      expect sheet.status() == 409
+    for by in [manager, clients.technicians[Int(move.to)]] {
+      sheet = by.get("/transfers/{at + 1}/sheet")
+      if move.status == "accepted" {
+        expect sheet.body == model.sheet(move.labels, move.to)
+      } else {
+        expect sheet.status() == 409
+      }
     }
   }
 }
@@ -175,6 +182,7 @@ test "after any transfers, lookups, lists and sheets agree with a plain model" (
     // One transfer is pending from the start, so that even a short run has one to close.
     var model = Model { items, moves: [] }
     act(edit model, clients, :send(:entitled, :elm, :b, :a), "")
+    act(edit model, clients, :record(:entitled, :a), "The hall")
     for step, action in actions { act(edit model, clients, action, "Room {step}") }
     compare(model, clients)
   })
