@@ -105,6 +105,7 @@ at Elm Middle does the rest.
     call $api/transfers/1/sheet            # a new label: 10000012,Elm Middle
     call $api/assets/10000012 -X PUT --json '{"description": "Laptop", "location": "Room 3"}'
     call $api/schools/2/assets             # lists the laptop, in Room 3
+    call $api/assets/10000012 -X DELETE    # it's scrapped, and Elm Middle keeps the label
 
 | Route | Who | |
 |-|-|-|
@@ -118,6 +119,7 @@ at Elm Middle does the rest.
 | `GET /batches` | The school | Lists its batches, newest first |
 | `GET /batches/:id/sheet` | The school | The label sheet, with the columns `tag` and `school`. It leaves out tags that are now held elsewhere |
 | `PUT /assets/:tag` | The holding school | Takes `description`, and optionally `serial_number` and `location` |
+| `DELETE /assets/:tag` | The holding school | Removes the asset, if there is one, and leaves the tag as an unused label of that school. A removal can't be undone, except by recording the asset again |
 | `GET /schools/:id/assets` | The school | Lists the tags that it holds and that have an asset, in number order, each like a suggestion |
 | `POST /transfers` | The sending school | Takes `from_school_id`, `to_school_id` and up to 1,000 `tags` that have assets, and an `Idempotency-Key` as for a batch. Returns those three, with `id`, `status`, `sent_at` and `closed_at`. If a tag is refused, the `error` begins with it |
 | `GET /transfers` | The school | Lists those from it or to it, newest first, as `pending`, `accepted` or `canceled` |

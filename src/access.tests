@@ -21,6 +21,7 @@ fn set_up_school(name: Str) -> Customer {
     _ = scenes.record(technician, batch.text_at("last_tag"), "{name} projector")
     tags = [batch.text_at("first_tag"), batch.text_at("last_tag")]
     _ = scenes.cancel(technician, scenes.send_tags(technician, school, annex, tags).int_at("id"))
+    _ = scenes.remove(technician, batch.text_at("last_tag"))
   }
 
   // The annex sends the school three tags. It accepts one, cancels one, and leaves one pending.

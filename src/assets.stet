@@ -9,6 +9,7 @@ import ./numbering { Tag }
 
 pub fn add_routes(edit router: http.Router<Text>) {
   router.change("PUT /assets/:tag", record_asset)
+  router.change("DELETE /assets/:tag", remove_asset)
 }
 
 pub type Detail = Text
@@ -20,9 +21,7 @@ pub Asset is Json { writes_null = true }
 // Replaces whatever was recorded before. A tag that fails its check never gets here, so a typing
 // slip can't overwrite another asset.
 fn record_asset(user: User, edit tx: Tx, tag: Tag, asset: Asset) {
-  holding = error.found(
-    tx.one<Holding>("select * from {access.own_holdings(user)} holding where number = {tag}")
-  )
+  holding = find_holding(edit tx, user, tag)
 
   // An upsert isn't allowed on rows whose rule reads another table.
   assets = access.own_assets(user)
@@ -38,4 +37,20 @@ fn record_asset(user: User, edit tx: Tx, tag: Tag, asset: Asset) {
       where number = {tag}
       """)
   }
+}
+
+// The row stays, since it also says which school holds the tag, and which transfer that's in.
+fn remove_asset(user: User, edit tx: Tx, tag: Tag) {
+  _ = find_holding(edit tx, user, tag)
+  tx.execute("""
+    update {access.own_assets(user)} set description = null, serial_number = null, location = null
+    where number = {tag} and description is not null
+    """)
+}
+
+// A tag that wasn't issued gets 404, and so does another school's.
+fn find_holding(edit tx: Tx, user: User, tag: Tag) -> Holding {
+  error.found(
+    tx.one<Holding>("select * from {access.own_holdings(user)} holding where number = {tag}")
+  )
 }

@@ -305,5 +305,21 @@ pub Migrations is db.Schema {
           initially deferred for each row execute function check_transfer_against_assets()
         """,
     ),
+
+    // A removed asset leaves a row with no description, so that its tag keeps its school and any
+    // pending transfer. An older build would list that tag, and let it be sent.
+    db.step("allow_removed_asset", "alter table asset alter column description drop not null")
+      .block_rollback(),
+    db.step(
+      "add_removed_asset_is_blank",
+      """
+        alter table asset add constraint removed_asset_is_blank
+          check (description is not null or (serial_number is null and location is null)) not valid
+        """,
+    ).ignorable(),
+    db.step(
+      "validate_removed_asset_is_blank",
+      "alter table asset validate constraint removed_asset_is_blank",
+    ).ignorable(),
   ]
 }

@@ -150,6 +150,18 @@ test "an asset starts at the school that ordered its tag, and is never deleted" 
   })
 }
 
+test "a removed asset can't keep its serial number or its location" {
+  with_district(district => {
+    _ = order(district.ann, district.oak, 1)
+    _ = scenes.record(district.ann, "10000004", "Drill")
+    forgeries: List<sql.Statement> = [
+      "update asset set description = null, serial_number = 'SN1'",
+      "update asset set description = null, location = 'Room 12'",
+    ]
+    for forged in forgeries { expect is_refused_by("removed_asset_is_blank", forged) }
+  })
+}
+
 // Oak (1) holds 10000004, 10000012 and 10000020. It has sent the first two to Elm (2), in
 // transfer 1.
 fn with_pending_transfer(scene: fn(scenes.District)) {

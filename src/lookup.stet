@@ -23,7 +23,7 @@ pub fn add_routes(edit router: http.Router<Text>) {
 
 data Typed is http.Query { tag: Text }
 
-// `asset` is none until someone records what the label was stuck on.
+// `asset` is none until someone records what the label was stuck on, and once that's removed.
 data Entry { tag: Tag, school: School, asset: Asset? }
 Entry is Json { writes_null = true }
 
@@ -77,7 +77,7 @@ fn list_assets(user: User, edit tx: Tx, id: Id<Schools>, paging: owned.Wanted<10
   school = error.found(tx.find<School>(access.own_schools(user), id))
   held: sql.Rows<EntryRow> = """
     select number, school_id, {school.name}::text as school_name, description, serial_number, location
-    from {access.own_assets(user)} where school_id = by_index({school.id})
+    from {access.own_assets(user)} where school_id = by_index({school.id}) and description is not null
     """
   page = tx.page<EntryRow>(held, "number", paging.page())
   Page { items: page.items.map(row => row.entry()), next: page.next }

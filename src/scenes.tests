@@ -110,6 +110,8 @@ pub fn record(by: TestClient, tag: Str, description: Str) -> Reply {
   by.put("/assets/{tag}", json.object().put("description", description).finish())
 }
 
+pub fn remove(by: TestClient, tag: Str) -> Reply { by.delete("/assets/{tag}") }
+
 pub fn send_tags(by: TestClient, from: Int, to: Int, tags: [Text]) -> Reply {
   schools = json.object().put("from_school_id", from).put("to_school_id", to)
   by.post("/transfers", schools.put("tags", tags).finish())

@@ -54,7 +54,7 @@ fn send_transfer(user: User, edit tx: Tx, new: NewTransfer) -> Created<Transfer>
 
   tags = new.tags.sorted().filter_map(typed => Tag.read(typed))
   check_sendable(new.tags, tx.all<HeldTag>("""
-    select holding.number, asset.number is not null as has_asset,
+    select holding.number, asset.description is not null as has_asset,
       asset.pending_transfer_id is not null as is_pending
     from {access.own_holdings(user)} holding
     left join {access.own_assets(user)} on asset.number = holding.number

@@ -1,0 +1,139 @@
+import keys { FakeKeys }
+import server/scenarios { TestClient, anonymous, kill, start }
+import server/test_db
+import ./scenes { listed, order, record, remove, send_tags }
+
+with scenarios
+with Keys, KeyChecks = FakeKeys.with_keys([("DATABASE_URL", "".bytes)])
+
+const oak = 1
+const elm = 2
+
+const projector: Str = "10000004"
+const laptop: Str = "10000012"
+const oaks_unused: Str = "10000020"
+const drill: Str = "10000036"
+
+// Ann works at Oak, and Eve at Elm. The drill is Elm's, and the rest are Oak's.
+data People { manager: TestClient, ann: TestClient, eve: TestClient }
+
+fn with_equipment(scene: fn(People)) {
+  scenes.with_server(() => {
+    manager = scenes.manager()
+    for name in ["Oak High", "Elm Middle"] { _ = scenes.add_school(manager, name) }
+    ann = scenes.join(manager, "ann@oak.example", oak).client
+    eve = scenes.join(manager, "eve@elm.example", elm).client
+    _ = order(ann, oak, 3)
+    _ = order(eve, elm, 2)
+    _ = record(ann, projector, "Projector")
+    _ = ann.put(
+      "/assets/{laptop}",
+      `{"description": "Laptop", "serial_number": "SN1", "location": "Room 12"}`,
+    )
+    _ = record(eve, drill, "Drill")
+    scene(People { manager, ann, eve })
+  })
+}
+
+fn saved_rows() -> List<List<Text?>> { test_db.rows("select * from asset order by number") }
+
+fn inventory(by: TestClient, school: Int) -> List<Text> {
+  listed(by.get("/schools/{school}/assets"), "tag")
+}
+
+// The school that a lookup names, and its asset as JSON.
+fn looked_up(by: TestClient, tag: Str) -> (Text, Text) {
+  found = by.get("/lookup?tag={tag}")
+  expect found.text_at("outcome") == "found"
+  (found.text_at("school.name"), found.json_at("asset"))
+}
+
+const tablet: Str = `{"description":"Tablet","serial_number":null,"location":null}`
+
+test "only the holding school or the manager removes an asset, and a refusal changes nothing" {
+  with_equipment(people => {
+    People { manager, ann, eve } = people
+    before = saved_rows()
+    (in_use, unused) = (remove(eve, laptop), remove(eve, oaks_unused))
+    expect in_use.status() == 404 and unused.status() == 404 and in_use.body == unused.body
+    for by in [ann, manager] {
+      for tag in ["10000021", "10000057", "laptop"] { expect remove(by, tag).status() == 404 }
+    }
+
+    expect remove(anonymous(), laptop).status() == 401
+    expect inventory(ann, oak) == [projector, laptop]
+    expect saved_rows() == before
+  })
+}
+
+test "a removed asset is in no lookup or list, and removing from an unused label changes nothing" {
+  with_equipment(people => {
+    People { ann, eve, .. } = people
+    others = [projector, drill].map(tag => looked_up(ann, tag))
+    expect remove(ann, laptop).status() == 204
+    expect looked_up(ann, laptop) == ("Oak High", "null")
+    near = ann.get("/lookup?tag=10000021")
+    expect List.filled_by(near.int_at("suggestions.size"), i => {
+      (near.text_at("suggestions.{i}.tag"), near.json_at("suggestions.{i}.asset"))
+    }) == [(laptop, "null"), (oaks_unused, "null")]
+
+    expect inventory(ann, oak) == [projector]
+    expect [projector, drill].map(tag => looked_up(ann, tag)) == others
+
+    before = saved_rows()
+    expect remove(ann, laptop).status() == 204 and remove(ann, oaks_unused).status() == 204
+    expect remove(eve, laptop).status() == 404
+    expect saved_rows() == before
+  })
+}
+
+test "the tag is then an unused label, which is printed, can't be sent, and takes a new asset" {
+  with_equipment(people => {
+    ann = people.ann
+    _ = remove(ann, laptop)
+    expect ann.get("/batches/1/sheet").body
+      == "tag,school\r\n10000004,Oak High\r\n10000012,Oak High\r\n10000020,Oak High\r\n"
+    expect ann.get("/batches").int_at("items.0.count") == 3
+    refused = send_tags(ann, oak, elm, [laptop])
+    expect refused.status() == 409
+    expect refused.body == send_tags(ann, oak, elm, [oaks_unused]).body.replace(oaks_unused, laptop)
+    expect order(ann, oak, 1).text_at("first_tag") == "10000057"
+
+    expect record(ann, laptop, "Tablet").status() == 204
+    expect looked_up(ann, laptop) == ("Oak High", tablet)
+    expect inventory(ann, oak) == [projector, laptop]
+    expect send_tags(ann, oak, elm, [laptop]).status() == 201
+  })
+}
+
+test "the manager removes any school's asset, and it's still gone after a restart" {
+  with_equipment(people => {
+    People { manager, ann, eve } = people
+    oaks = ann.get("/schools/{oak}/assets").body
+    expect remove(manager, drill).status() == 204
+    expect inventory(eve, elm) == []
+    expect ann.get("/schools/{oak}/assets").body == oaks
+
+    kill()
+    start([])
+    expect looked_up(eve, drill) == ("Elm Middle", "null")
+  })
+}
+
+test "a page's `next` still works once the last asset on that page is removed" {
+  scenes.with_district(district => {
+    (ann, path) = (district.ann, "/schools/{oak}/assets")
+    _ = order(ann, oak, 150)
+    tags = ann.get("/batches/1/sheet").body.lines()[1..].map(line => copy line[..8])
+    for tag in tags { _ = record(ann, tag, "Laptop") }
+
+    first = ann.get(path)
+    expect listed(first, "tag") == tags[..100]
+    expect remove(ann, tags[99]).status() == 204
+    expect listed(ann.get("{path}?after={first.text_at("next")}"), "tag") == tags[100..]
+
+    again = ann.get(path)
+    expect listed(again, "tag") == tags[..99] + tags[100..101]
+    expect listed(ann.get("{path}?after={again.text_at("next")}"), "tag") == tags[101..]
+  })
+}
