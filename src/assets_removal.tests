@@ -1,7 +1,7 @@
 import keys { FakeKeys }
 import server/scenarios { TestClient, anonymous, kill, start }
 import server/test_db
-import ./scenes { listed, order, record, remove, send_tags }
+import ./scenes { accept, cancel, listed, order, record, remove, send_tags }
 
 with scenarios
 with Keys, KeyChecks = FakeKeys.with_keys([("DATABASE_URL", "".bytes)])
@@ -135,5 +135,56 @@ test "a page's `next` still works once the last asset on that page is removed" {
     again = ann.get(path)
     expect listed(again, "tag") == tags[..99] + tags[100..101]
     expect listed(ann.get("{path}?after={again.text_at("next")}"), "tag") == tags[101..]
+  })
+}
+
+// ## Tags that move
+
+test "a tag that has moved stays with its new school when its asset is removed" {
+  with_equipment(people => {
+    People { manager, ann, eve } = people
+    _ = accept(eve, send_tags(ann, oak, elm, [laptop]).int_at("id"))
+    expect remove(ann, laptop).status() == 404
+    expect remove(eve, laptop).status() == 204
+    expect looked_up(ann, laptop) == ("Elm Middle", "null")
+    expect inventory(manager, oak) == [projector] and inventory(manager, elm) == [drill]
+    expect ann.get("/batches/1/sheet").body
+      == "tag,school\r\n10000004,Oak High\r\n10000020,Oak High\r\n"
+    expect eve.get("/transfers/1/sheet").body == "tag,school\r\n10000012,Elm Middle\r\n"
+    expect send_tags(eve, elm, oak, [laptop]).status() == 409
+
+    expect remove(ann, laptop).status() == 404 and record(ann, laptop, "Saw").status() == 404
+    expect record(eve, laptop, "Tablet").status() == 204
+    expect looked_up(ann, laptop) == ("Elm Middle", tablet)
+  })
+}
+
+test "a tag whose asset is removed stays in its pending transfer, and goes where the rest go" {
+  with_equipment(people => {
+    People { ann, eve, .. } = people
+    sent = send_tags(ann, oak, elm, [projector, laptop])
+    expect remove(eve, laptop).status() == 404
+    expect remove(ann, laptop).status() == 204
+    expect looked_up(eve, laptop) == ("Oak High", "null")
+    expect eve.get("/transfers").json_at("items") == "[{sent.body}]"
+
+    is_accepted = each(true, false)
+    expect (if is_accepted { accept(eve, 1) } else { cancel(eve, 1) }).status() == 200
+    school = if is_accepted { "Elm Middle" } else { "Oak High" }
+    expect looked_up(eve, laptop) == (school, "null")
+    expect looked_up(eve, projector).0 == school
+    expect inventory(ann, oak) + inventory(eve, elm) == [projector, drill]
+  })
+}
+
+test "removing an asset and recording another doesn't free its tag from a pending transfer" {
+  with_equipment(people => {
+    People { ann, eve, .. } = people
+    _ = send_tags(ann, oak, elm, [laptop])
+    _ = remove(ann, laptop)
+    expect record(ann, laptop, "Tablet").status() == 204
+    expect send_tags(ann, oak, elm, [laptop]).status() == 409
+    expect accept(eve, 1).status() == 200
+    expect looked_up(eve, laptop) == ("Elm Middle", tablet)
   })
 }

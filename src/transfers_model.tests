@@ -1,8 +1,8 @@
-// Compares the server with a plain model of who holds what, after any requests about transfers.
+// Compares the server with a plain model of who holds what, after any transfers and removals.
 import json
 import keys { FakeKeys }
 import server/scenarios { TestClient }
-import ./scenes { accept, cancel, listed, order, record, send_tags }
+import ./scenes { accept, cancel, listed, order, record, remove, send_tags }
 
 with scenarios
 with Keys, KeyChecks = FakeKeys.with_keys([("DATABASE_URL", "".bytes)])
@@ -32,6 +32,7 @@ type Action =
   | accept(Caller, Age)
   | cancel(Caller, Age)
   | record(Caller, Label)
+  | remove(Caller, Label)
   | send_and_accept(Place, Label)
 
 type Actions = List<Action> where it.size <= 20
@@ -48,7 +49,7 @@ fn Caller.is_of(self, place: Place, entitled: Place) -> Bool {
   }
 }
 
-// Each of these three returns the status that the ticket gives.
+// Each of these four returns the status that the ticket gives.
 fn Model.send(edit self, by: Caller, from: Place, to: Place, labels: [Label]) -> Int {
   if from == to or (labels is [first, second] and first == second) { return 400 }
   if not by.is_of(from, from) { return 404 }
@@ -70,7 +71,7 @@ fn Model.close(edit self, by: Caller, at: Int, status: Str) -> Int {
   @moves[at].status = status
   if status == "accepted" {
     for label in move.labels {
-      @items[Int(label)] = Item { holder: move.to, has_asset: true, room: none }
+      @items[Int(label)] = Item { ..@items[Int(label)], holder: move.to, room: none }
     }
   }
 
@@ -81,6 +82,13 @@ fn Model.record(edit self, by: Caller, label: Label, room: Str) -> Int {
   holder = @items[Int(label)].holder
   if not by.is_of(holder, holder) { return 404 }
   @items[Int(label)] = Item { holder, has_asset: true, room: copy room }
+  204
+}
+
+fn Model.remove(edit self, by: Caller, label: Label) -> Int {
+  holder = @items[Int(label)].holder
+  if not by.is_of(holder, holder) { return 404 }
+  @items[Int(label)] = Item { holder, has_asset: false, room: none }
   204
 }
 
@@ -125,6 +133,10 @@ fn act(edit model: Model, clients: Clients, action: Action, room: Str) {
       asset = json.object().put("description", "Drill").put("location", room).finish()
       reply = clients.of(by, model.items[Int(label)].holder).put("/assets/{label.tag}", asset)
       expect reply.status() == model.record(by, label, room)
+    }
+    :remove(by, label) => {
+      reply = remove(clients.of(by, model.items[Int(label)].holder), label.tag)
+      expect reply.status() == model.remove(by, label)
     }
   }
 }
