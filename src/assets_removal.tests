@@ -1,4 +1,5 @@
 import keys { FakeKeys }
+import tasks
 import server/scenarios { TestClient, anonymous, kill, start }
 import server/test_db
 import ./scenes { accept, cancel, listed, order, record, remove, send_tags }
@@ -186,5 +187,72 @@ test "removing an asset and recording another doesn't free its tag from a pendin
     expect send_tags(ann, oak, elm, [laptop]).status() == 409
     expect accept(eve, 1).status() == 200
     expect looked_up(eve, laptop) == ("Elm Middle", tablet)
+  })
+}
+
+// ## Races and crashes
+
+test "an asset that's removed as another is recorded leaves nothing, or just the new one" {
+  set_time_limit(5m)
+  with_equipment(people => {
+    statuses = simulate(only: [], () => {
+      tasks.all(
+        () => remove(people.ann, laptop).status(),
+        () => record(people.manager, laptop, "Tablet").status(),
+      )
+    })
+
+    expect statuses == (204, 204)
+    expect ["null", tablet].has(looked_up(people.ann, laptop).1)
+  })
+}
+
+test "an asset that's removed as its tag is sent is gone, whether or not the transfer is made" {
+  set_time_limit(5m)
+  with_equipment(people => {
+    statuses = simulate(only: [], () => {
+      tasks.all(
+        () => remove(people.ann, laptop).status(),
+        () => send_tags(people.manager, oak, elm, [projector, laptop]).status(),
+      )
+    })
+
+    expect statuses is (204, 201 | 409)
+    transfers = people.eve.get("/transfers")
+    expect transfers.int_at("items.size") == if statuses.1 == 201 { 1 } else { 0 }
+    if statuses.1 == 201 {
+      expect accept(people.eve, transfers.int_at("items.0.id")).status() == 200
+    }
+
+    school = if statuses.1 == 201 { "Elm Middle" } else { "Oak High" }
+    expect looked_up(people.ann, laptop) == (school, "null")
+  })
+}
+
+test "as a transfer is accepted, the sender either removes an asset first or is refused" {
+  set_time_limit(5m)
+  with_equipment(people => {
+    _ = send_tags(people.ann, oak, elm, [projector, laptop])
+    statuses = simulate(only: [], () => {
+      tasks.all(() => remove(people.ann, laptop).status(), () => accept(people.eve, 1).status())
+    })
+
+    expect statuses is (204 | 404, 200)
+    moved = `{"description":"Laptop","serial_number":"SN1","location":null}`
+    expect looked_up(people.eve, laptop)
+      == ("Elm Middle", if statuses.0 == 204 { "null" } else { moved })
+  })
+}
+
+test "whatever fails, an asset is whole or gone, and it's gone if the reply said so" {
+  set_time_limit(5m)
+  with_equipment(people => {
+    ann = people.ann
+    before = looked_up(ann, laptop)
+    reply = simulate(() => remove(ann, laptop))
+    after = looked_up(ann, laptop)
+    expect after == ("Oak High", "null") or (after == before and reply.end is not :status(204))
+    expect remove(ann, laptop).status() == 204
+    expect inventory(ann, oak) == [projector]
   })
 }
