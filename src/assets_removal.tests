@@ -139,6 +139,18 @@ test "a page's `next` still works once the last asset on that page is removed" {
   })
 }
 
+test "removing an asset doesn't change how many tags anyone may order" {
+  set_time_limit(2m)
+  with_equipment(people => {
+    ann = people.ann
+    for _ in 0..19 { _ = order(ann, oak, 1_000) }
+    expect remove(ann, laptop).status() == 204
+
+    // She had ordered three already.
+    expect order(ann, oak, 998).status() == 429 and order(ann, oak, 997).status() == 201
+  })
+}
+
 // ## Tags that move
 
 test "a tag that has moved stays with its new school when its asset is removed" {

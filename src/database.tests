@@ -290,3 +290,45 @@ test "in a database from before transfers, each school holds what it ordered, an
     },
   )
 }
+
+const steps_before_removals = 32
+
+// The laptop was ordered by Oak, and has moved to Elm.
+const rows_before_removals: List<Sql> = [
+  """
+    insert into st_member (id, name, stamp) values ('old', 'old@oak.example', '');
+    insert into school (name) values ('Oak'), ('Elm');
+    update tag_counter set next_serial = 1000002;
+    with batches as (
+      insert into batch (school_id, ordered_by, count, first_tag, last_tag)
+      values (1, 'old', 2, '10000004', '10000012'))
+    insert into tag values ('10000004', 1), ('10000012', 1);
+    insert into asset values ('10000004', 'Drill', null, 'Room 3', 1), ('10000012', 'Laptop', 'SN1', null, 1);
+    with sent as (insert into transfer (from_school_id, to_school_id, tags) values (1, 2, '\{10000012}'))
+    update asset set pending_transfer_id = 1 where number = '10000012'
+    """,
+  """
+    with closed as (update transfer set status = 'accepted', closed_at = now())
+    update asset set school_id = 2, pending_transfer_id = null where number = '10000012'
+    """,
+]
+
+test "in a database from before removals, an asset can be removed, and its tag keeps its school" {
+  old_steps = Migrations.steps[..steps_before_removals]
+  test_db.run(
+    main.main,
+    old_steps,
+    settings: scenes.settings(),
+    inserts: rows_before_removals,
+    () => {
+      manager = scenes.manager()
+      for (school, tag) in [(1, "10000004"), (2, "10000012")] {
+        expect listed(manager.get("/schools/{school}/assets"), "tag") == [tag]
+        expect scenes.remove(manager, tag).status() == 204
+        expect listed(manager.get("/schools/{school}/assets"), "tag") == []
+        found = manager.get("/lookup?tag={tag}")
+        expect found.int_at("school.id") == school and found.json_at("asset") == "null"
+      }
+    },
+  )
+}
