@@ -321,5 +321,14 @@ pub Migrations is db.Schema {
       "validate_removed_asset_is_blank",
       "alter table asset validate constraint removed_asset_is_blank",
     ).ignorable(),
+
+    // A school's list would otherwise go through all the assets that it has ever removed.
+    db.step(
+      "index_recorded_asset_by_school",
+      """
+        create index concurrently if not exists recorded_asset_by_school on asset (school_id, number)
+          where description is not null
+        """,
+    ),
   ]
 }

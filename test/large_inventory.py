@@ -1,6 +1,6 @@
 #!/usr/bin/env python3
-# Checks that a request's work doesn't grow with the inventory or past transfers. It counts the rows
-# that Postgres reads, which doesn't depend on how fast the machine is.
+# Checks that a request's work doesn't grow with the inventory, past transfers or removed assets. It
+# counts the rows that Postgres reads, which doesn't depend on how fast the machine is.
 from service import MANAGER, PORTS, call, join, sql, start, stop_all, wait_for
 
 # Postgres plans a statement anew at its first few uses, and may then settle on another plan.
@@ -137,6 +137,24 @@ try:
                 read = rows_read_by(send) / requests
                 if read > 90 + 10 * len(tags):
                     too_costly.append(f"{what} of {len(tags)} tags by {who} read {read:.0f} rows")
+
+    to_remove = reversed(oaks)
+    for who, token in [("Ann", ann), ("the manager", manager)]:
+        read = rows_read_by(lambda: call(204, "DELETE", f"/assets/{next(to_remove)}", token))
+        if read > 100:
+            too_costly.append(f"a removal by {who} read {read:.0f} rows")
+
+    # Oak's oldest assets are gone, and so would come before its first page.
+    for removed in [2_000, 45_000]:
+        sql(f"""
+            update asset set description = null, serial_number = null, location = null
+            where school_id = {oak} and number < '{oaks[removed]}';
+            analyze asset
+            """)
+        for who, token in [("Ann", ann), ("the manager", manager)]:
+            read = rows_read_by(call, 200, "GET", f"/schools/{oak}/assets", token)
+            if read > 90 + 10 * 100:
+                too_costly.append(f"the list by {who}, after {removed} removals, read {read:.0f} rows")
 
     assert not too_costly, "\n".join(too_costly)
 finally:
