@@ -58,7 +58,7 @@
 - A transfer that isn't pending never changes again, and accepting or canceling it gets 409. Its
   sheet gets 409 unless it's accepted.
 - A transfer issues no numbers, and doesn't count toward the limit on orders.
-- No request slows down as the district's inventory or its past transfers grow.
+- No request slows down as the district's inventory, its past transfers or its removed assets grow.
 - One person can order 20,000 tags in any 24 hours, and then gets 429, since numbers never come back.
 - A batch that needs more numbers than are left gets 409. A refused batch uses no numbers.
 - An `Idempotency-Key` lasts a day. After that, the same order issues a second batch, and the same

@@ -2,8 +2,8 @@
 An HTTP service on Postgres that issues a school district's asset tags in batches, hands each batch
 over as a CSV sheet for the label printer, and looks tags up. A tag is eight digits, the last of
 which is a Damm check digit. If a typed tag fails the check, the lookup suggests the issued tags
-that are one slip away. Schools record their equipment under its tags, list it, and transfer it to
-one another.
+that are one slip away. Schools record their equipment under its tags, list it, transfer it to
+one another, and remove it when it's gone.
 
 ## Running it
 With Postgres 14 or later installed, this builds it and runs it on a development database:
@@ -48,6 +48,10 @@ that ordered a tag, so it would name that school in lookups and let it print tag
 can't record assets, and won't start again. The first start gives each asset to the school that ordered
 its tag, which took about five seconds for 500,000 of them.
 
+### Upgrading from a version without removals
+Stop every old copy before anyone removes an asset. An old copy that's left running would still list
+that tag, with a null `asset`, and let it be sent. Once a new copy has started, an old one won't.
+
 ### Restoring a backup
 Keep the service's log, which has a line for each order, such as `issued batch 7, with tags
 10000004 to 10000020`, and for each transfer, such as `sent transfer 4, of 2 tags from school 1 to
@@ -69,7 +73,8 @@ transfers has no table for them, so run the last statement just after the start.
 All else that was done after the backup is undone. So before you let technicians back in, disable
 and move them again, and invite again any who are listed as `invited`. Anyone who changed their
 password has the old one back, and should reset it. A label from a lost batch is looked up as
-`not_issued` and can't have an asset, so replace it.
+`not_issued` and can't have an asset, so replace it. An asset that was removed since the backup is
+back, so remove it again.
 
 Transfers go back to how they were at the backup, and so does who holds each tag, and in which room.
 One that was sent since is gone, and gets 404. One that was pending then is pending again, even if it
@@ -161,9 +166,11 @@ pass as `?after=` if there are more.
 - No number is stored twice, and a tag is never changed or deleted. The counter never goes down, and
   can't be deleted.
 - A batch has exactly the tags from its first to its last, and its count is how many those are.
-- A batch is never changed or deleted. A tag with no asset is held by its batch's school.
-- An asset has exactly one school, starts at its batch's, and is never deleted. It changes school only
-  when a transfer from that school is accepted, in the same transaction as all of that transfer's tags.
+- A batch is never changed or deleted.
+- A tag has exactly one school, which starts as its batch's. It changes school only when a transfer
+  from that school is accepted, in the same transaction as all of that transfer's tags. So removing
+  its asset never moves it.
+- A tag whose asset has been removed has no description, serial number or location.
 - A tag is in at most one pending transfer. A transfer's schools and tags never change, it's never
   deleted, and once it's closed it never changes at all.
 
@@ -182,11 +189,14 @@ src/office.stet can add a manager, or get the library's permission to change any
 - That batches take turns at the counter, through races, crashes and retries, and that a sheet has
   its batch's tags.
 - Who may send, accept, cancel and print a transfer, the order of its refusals, and that accepting
-  clears the rooms. Lookups, lists and sheets are compared with a plain model after generated transfers.
-- That when requests about a transfer race, or the service crashes, each gets the right answer.
+  clears the rooms. Lookups, lists and sheets are compared with a plain model after generated transfers
+  and removals.
+- Who may remove an asset, that it's then in no lookup or list and can't be sent, and that nothing
+  under another tag changes. That includes assets from before removals.
+- That when transfers or removals race, or the service crashes, each request gets the right answer.
 - That each school holds what it ordered in a database from before transfers.
 - That the statements for restoring a backup keep sessions, codes, numbers and ids from coming back.
-- That a request doesn't read the whole inventory, or all past transfers.
+- That a request doesn't read the whole inventory, all past transfers or all removed assets.
 - That schools are kept apart, and that someone who's moved or disabled loses their access.
 - That a handover shuts out every other manager and nobody else, and that a refused start changes
   nobody's access. Generated starts are compared with a plain model, and every route is called as a

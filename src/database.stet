@@ -187,8 +187,8 @@ pub Migrations is db.Schema {
         """,
     ).ignorable(),
 
-    // Only a tag that has an asset can move, so the asset says which school holds it. Until there
-    // is one, that's the batch's school. An older build would still go by the batch.
+    // Only a tag that has an asset can be sent, so the asset's row says which school holds it.
+    // Until there is one, that's the batch's school. An older build would still go by the batch.
     db.step(
       "add_asset_school",
       """
