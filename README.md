@@ -145,21 +145,26 @@ pass as `?after=` if there are more.
 **Proved,** for every tag and every typed number:
 - Every tag that the program makes passes the Damm check, and is written and read as exactly its
   digits.
-- Changing one digit of a tag, or swapping two adjacent unequal digits, makes it fail the check.
-- The tags that are made for a batch have consecutive serial numbers from the one that's given, so
-  none repeats. Taking that number from the counter, and saving the tags, is only tested.
-- A lookup of eight digits, with or without spaces around them, gets an answer unless its query
-  fails. Anything else is refused. Which characters count as spaces is only tested.
-- A lookup's answer is right if its query's rows are. A number that passes the check is found just
-  if it has been issued. One that fails it gets as suggestions exactly the issued tags that are one
-  slip away, so the tag that was meant is among them. Each tag comes with its own row's school and
-  asset. The query itself, the order of the suggestions and the JSON are only tested.
+- Any one slip makes a tag fail the check. A slip is changing one digit, or swapping two adjacent
+  unequal digits.
+- Within a batch, the serial numbers count up by one, so no tag repeats. That two batches never share
+  a tag isn't proved, but the database checks it (below).
+- A lookup of eight digits, with or without spaces around them, gets an answer unless reading the
+  database fails. Anything else is refused.
+- A number that passes the check is found if it has been issued, and otherwise isn't.
+- For a number that fails the check, the suggestions are exactly the issued tags that are one slip
+  away. So if you slip once in typing an issued tag, it's among them.
+- Each tag that's found or suggested comes with its own school and asset.
+
+The last three assume that the lookup's SQL returns the right rows, which is only tested. So are the
+order of the suggestions, the reply's JSON, and which characters count as spaces.
 
 **Proved,** for every route, including any that's added later:
 - Each asks for a sign-in, apart from `/login`, `/forgot`, `/password` and `/healthz`.
-- `POST /schools`, and each route under `/technicians`, asks for the manager. These two proofs stop at
-  what a route asks for. That the server library enforces it, and that it doesn't take a technician
-  for the manager, is only tested.
+- `POST /schools`, and each route under `/technicians`, asks for the manager.
+
+These two cover only what a route asks for. That the server library then turns others away, and never
+takes a technician for the manager, is only tested.
 
 **Checked by the database on every write,** whichever program sends it:
 - A stored tag is eight digits that pass the Damm check, and is below the counter.
@@ -170,7 +175,8 @@ pass as `?after=` if there are more.
 - A tag has exactly one school, which starts as its batch's. It changes school only when a transfer
   from that school is accepted, in the same transaction as all of that transfer's tags. So removing
   its asset never moves it.
-- A tag whose asset has been removed has no description, serial number or location.
+- A tag with no description has no serial number or location either, so an asset can't be half
+  removed. That `DELETE` does remove it is only tested.
 - A tag is in at most one pending transfer. A transfer's schools and tags never change, it's never
   deleted, and once it's closed it never changes at all.
 
