@@ -1,31 +1,8 @@
 #!/usr/bin/env python3
 # Restores a backup with the statements in README.md, as an operator would, and checks that nothing
 # which was used up after the backup can be used again.
-import os
-import re
-import subprocess
-from pathlib import Path
-
-from service import MANAGER, PASSWORD, PORTS, call, invite, join, mailed_code, send, sql, start, stop_all
-
-
-def back_up():
-    subprocess.run(["pg_dump", "-Fc", "-f", "backup", os.environ["DATABASE_URL"]], check=True)
-
-
-def restore(manager=MANAGER):
-    stop_all()
-    sql("set client_min_messages = warning; drop schema public cascade; create schema public")
-    subprocess.run(["pg_restore", "-d", os.environ["DATABASE_URL"], "backup"], check=True)
-
-    readme = (Path(__file__).parent.parent / "README.md").read_text()
-    statements = "\n".join(re.findall(r"^ +((?:update|select) .*;)$", readme, re.MULTILINE))
-    log = Path("servers.log").read_text()
-    logged = re.findall(r"issued batch (\d+), with tags \d+ to (\d+)", log)
-    batch, tag = max(logged, key=lambda line: line[1], default=("0", "0"))
-    transfer = max(re.findall(r"sent transfer (\d+), of \d+ tags from school", log), key=int, default="0")
-    sql(statements.replace("LAST_BATCH", batch).replace("LAST_TAG", tag).replace("LAST_TRANSFER", transfer))
-    start(PORTS[0], manager)
+from backups import back_up, restore, whole_log
+from service import MANAGER, PASSWORD, PORTS, call, invite, join, mailed_code, send, start, stop_all
 
 
 def log_in():
@@ -71,8 +48,8 @@ try:
         lost_transfer = send_tag(laptop, elm, oak)
         call(200, "POST", f"/transfers/{lost_transfer['id']}/cancel", manager)
 
-    restore()
-    assert f"accepted transfer {pending['id']}" in Path("servers.log").read_text()
+    restore(whole_log())
+    assert f"accepted transfer {pending['id']}" in whole_log()
     manager = log_in()
     assert call(200, "GET", "/transfers", manager)["items"] == [pending]
     found = call(200, "GET", f"/lookup?tag={laptop}", manager)
@@ -101,7 +78,7 @@ try:
     stop_all()
     start(PORTS[0], successor)
     call(403, "POST", "/login", body=MANAGER)
-    restore(successor)
+    restore(whole_log(), manager=successor)
     call(403, "POST", "/login", body=MANAGER)
     call(200, "POST", "/login", body=successor)
 finally:
