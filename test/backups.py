@@ -7,19 +7,19 @@ from pathlib import Path
 from service import MANAGER, PORTS, sql, start, stop_all
 
 
-def back_up():
-    subprocess.run(["pg_dump", "-Fc", "-f", "backup", os.environ["DATABASE_URL"]], check=True)
+def back_up(file="backup"):
+    subprocess.run(["pg_dump", "-Fc", "-f", file, os.environ["DATABASE_URL"]], check=True)
 
 
 def whole_log():
     return Path("servers.log").read_text()
 
 
-def restore(log, reported_tags=(), manager=MANAGER):
+def restore(log, reported_tags=(), manager=MANAGER, file="backup"):
     """Takes what's left of the log, and the highest tag of each school that has one."""
     stop_all()
     sql("set client_min_messages = warning; drop schema public cascade; create schema public")
-    subprocess.run(["pg_restore", "-d", os.environ["DATABASE_URL"], "backup"], check=True)
+    subprocess.run(["pg_restore", "-d", os.environ["DATABASE_URL"], file], check=True)
 
     readme = (Path(__file__).parent.parent / "README.md").read_text()
     statements = "\n".join(re.findall(r"^ +((?:update|select) .*;)$", readme, re.MULTILINE))
