@@ -14,7 +14,8 @@
    so I'm never shown the wrong asset.
 3. Each tag that's suggested to me has been issued, and is exactly one such slip from what I typed.
    The tag that I meant is always among them.
-4. No number is ever issued twice.
+4. No number is ever issued twice. After a restore, that covers every tag up to the highest that the
+   backup, the log or any school shows.
 5. Only people whom the office manager invited get in, and only until the manager disables them.
 6. Another school's technician can't order my school's labels, send away, print or change what it
    holds, or accept equipment for it.

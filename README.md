@@ -55,20 +55,31 @@ that tag, with a null `asset`, and let it be sent. Once a new copy has started, 
 ### Restoring a backup
 Keep the service's log, which has a line for each order, such as `issued batch 7, with tags
 10000004 to 10000020`, and for each transfer, such as `sent transfer 4, of 2 tags from school 1 to
-school 2` and then `accepted transfer 4`. After any restore, and before you start the service, run
-these statements. LAST_BATCH, LAST_TAG and LAST_TRANSFER are the highest of each in the log of any
-copy, here 7, 10000020 and 4. If there has been no transfer, LAST_TRANSFER is 0.
+school 2` and then `accepted transfer 4`. It can miss any number of them, as when its disk is full,
+and you can't tell whether it has. So do all of this at every restore, before you start the service.
+
+1. Ask each school, including any that was added since the backup, for the highest tag on its sheets
+   or labels. REPORTED_TAG is the highest of their answers, or 0 if no school has a tag.
+2. LAST_BATCH, LAST_TAG and LAST_TRANSFER are the highest of each in the log of any copy, here 7,
+   10000020 and 4. Use 0 for any that the log doesn't have, and for all three if there's no log.
+3. Check that both tags were copied correctly, since the counter can never be lowered.
+4. Run these statements on the restored database.
+
+<!-- test/backups.py runs these. -->
 
     update st_origin set is_copy = true;
-    update tag_counter set next_serial = greatest(next_serial, LAST_TAG / 10 + 1) + 10000;
+    update tag_counter set next_serial = greatest(next_serial, LAST_TAG / 10 + 1, REPORTED_TAG / 10 + 1) + 10000;
     select setval('batch_id_seq', greatest(max(id), LAST_BATCH) + 100) from batch;
     select setval('transfer_id_seq', greatest(max(id), LAST_TRANSFER) + 100) from transfer;
 
 The first ends every session and code, since the backup has some that were ended or used since.
-The others keep a tag, or a batch's or a transfer's id, from being given out again. They leave a gap,
-because the log can miss one that was saved just as the service or the database failed. Check
-LAST_TAG first, since the counter can never be lowered. A backup from before this service had
-transfers has no table for them, so run the last statement just after the start.
+The second has new numbers begin above the highest tag of the backup, the log and the schools. The
+others have batches' and transfers' ids go on above the backup's and the log's. A backup from before
+this service had transfers has no table for them, so run the last statement just after the start.
+
+**A tag that's above all three may be issued again,** such as one on a sheet that its school
+overlooked, if the log missed that order too. Likewise, an id that the log missed may be given out
+again. The statements leave a gap, of 10,000 tags and 100 ids, which only makes that less likely.
 
 All else that was done after the backup is undone. So before you let technicians back in, disable
 and move them again, and invite again any who are listed as `invited`. Anyone who changed their
@@ -201,7 +212,9 @@ src/office.stet can add a manager, or get the library's permission to change any
   under another tag changes. That includes assets from before removals.
 - That when transfers or removals race, or the service crashes, each request gets the right answer.
 - That each school holds what it ordered in a database from before transfers.
-- That the statements for restoring a backup keep sessions, codes, numbers and ids from coming back.
+- That the statements for restoring a backup keep sessions and codes from coming back, and the ids
+  that are in the log. That new numbers then begin above the backup's, the log's and the schools'
+  highest tags, with a log that's whole, short or lost.
 - That a request doesn't read the whole inventory, all past transfers or all removed assets.
 - That schools are kept apart, and that someone who's moved or disabled loses their access.
 - That a handover shuts out every other manager and nobody else, and that a refused start changes
