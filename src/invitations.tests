@@ -86,3 +86,98 @@ test "someone who's invited again while a withdrawn invitation waits joins the s
       and listed.int_at("items.0.school_id") == elm
   })
 }
+
+// ## Any steps, beside a plain model
+
+type Step =
+  | invite
+  | disable
+  | enable
+  | disable_and_enable
+  | forgot
+  | relay_fails
+  | relay_works
+  | pause
+  | restart
+
+type Steps = List<Step> where it.size <= 6
+
+// Cy never accepts before the last step. The ended codes came before the latest invitation.
+type Invitee {
+  id: Text,
+  is_open: Bool = true,
+  is_disabled: Bool = false,
+  ended_codes: List<Text> = [],
+}
+
+fn Invitee.take_step(edit self, step: Step, manager: TestClient, since: Checkpoint) {
+  match step {
+    :invite => {
+      mailed = codes_mailed(since, cy)
+      expect invite(manager, cy, oak).status() == if @is_disabled { 409 } else { 201 }
+      @is_open = not @is_disabled
+      @ended_codes = mailed
+    }
+    :disable => {
+      expect manager.post("/technicians/{@id}/disable", "").status() == 204
+      @is_open = false
+      @is_disabled = true
+    }
+    :enable => {
+      expect manager.post("/technicians/{@id}/enable", "").status() == 204
+      @is_disabled = false
+    }
+    :disable_and_enable => {
+      @take_step(:disable, manager, since)
+      @take_step(:enable, manager, since)
+    }
+    :forgot => expect forgot(cy).status() == 202
+    :relay_fails => set_peer("smtp", :down, optional: true)
+    :relay_works => set_peer("smtp", :ok, optional: true)
+    :pause => wait(3s)
+    :restart => start([])
+  }
+}
+
+fn check_invitation(steps: [Step]) {
+  with_schools(manager => {
+    since = checkpoint()
+    set_peer("smtp", :down, optional: true)
+    var invitee = Invitee { id: invite(manager, cy, oak).text_at("id") }
+    for step in steps + [:enable, :relay_works] { invitee.take_step(step, manager, since) }
+    wait(1m)
+
+    for code in invitee.ended_codes { expect choose_password(code, password).status() == 403 }
+    if invitee.is_open {
+      expect choose_password(mailed_code(since, cy), password).status() == 204
+    } else {
+      expect_no_way_in(since, cy)
+    }
+  })
+}
+
+test "after any steps, only an invitation that still stands lets its owner in" (steps: Steps) {
+  set_time_limit(5m)
+  check_invitation(steps)
+}
+
+test "whatever came before, a withdrawal ends an invitation until the next" (
+  before: Steps,
+  after: Steps,
+) {
+  set_time_limit(5m)
+  check_invitation(before + [:disable_and_enable] + after)
+}
+
+test "an invitation that's withdrawn just as its mail is tried gives no code that works" {
+  set_time_limit(5m)
+  with_schools(manager => {
+    since = checkpoint()
+    simulate(only: [], () => {
+      disable_and_enable(manager, invite(manager, cy, oak).text_at("id"))
+      wait(2s)
+    })
+
+    expect_no_way_in(since, cy)
+  })
+}
