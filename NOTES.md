@@ -26,6 +26,7 @@
    accepted, together with all of that transfer's tags, even if requests race or the service crashes.
 10. Removing an asset changes nothing that's recorded under any other tag.
 11. Once I've removed an asset, no lookup or list shows it, unless someone records it again.
+12. A withdrawn invitation never lets anyone in.
 
 ## Other rules
 - A former manager gets 401 for an old session, 403 at login, and 202 and no mail from `/forgot`.
@@ -93,7 +94,8 @@
 - Asking for a reset before accepting an invitation mails a new one, unless it has run out.
 - Inviting someone again before they accept replaces their code and their school. Afterward it gets
   409. So does inviting someone who's disabled.
-- Disabling someone withdraws their invitation, so once they're enabled they need a new one.
+- Disabling someone withdraws their invitation, so once they're enabled they need a new one. If its
+  mail was still waiting, it isn't sent, and `/forgot` mails them nothing.
 - Inviting an address that no mail could be sent to, such as ann@oak-.example, gets 400.
 - A password has at least eight characters, and can't be a well-known one. A session lasts 30 days
   from its login, whether or not it's used. But a person has at most 20, and one more ends the one

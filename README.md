@@ -52,6 +52,14 @@ its tag, which took about five seconds for 500,000 of them.
 Stop every old copy before anyone removes an asset. An old copy that's left running would still list
 that tag, with a null `asset`, and let it be sent. Once a new copy has started, an old one won't.
 
+### Upgrading from a version that mailed withdrawn invitations
+Stop every old copy before you start a new one, since an old one would still mail them. Once a new copy
+has started, an old one won't.
+
+The old version didn't record whether someone who had been disabled was invited again. So anyone who
+was ever disabled, and is still listed as `invited`, is mailed no more codes until you invite them
+again. A code that they were already mailed still works, unless you disable them.
+
 ### Restoring a backup
 Keep the service's log, which has a line for each order, such as `issued batch 7, with tags
 10000004 to 10000020`, and for each transfer, such as `sent transfer 4, of 2 tags from school 1 to
@@ -196,7 +204,8 @@ weren't compared with their batches or the counter. Writing tags by direct SQL i
 
 **Checked by the compiler:** a statement gets each table from src/access.stet, only
 src/technicians.stet can invite someone, and nothing can call the library's ways to sign up. Only
-src/office.stet can add a manager, or get the library's permission to change any account.
+src/account_mail.stet can mail a code. Only src/office.stet can add a manager, or get the library's
+permission to change any account.
 
 **Only tested:**
 - That the check's table is Damm's own. It's compared with published examples, and the database's
@@ -217,6 +226,8 @@ src/office.stet can add a manager, or get the library's permission to change any
   highest tags, with a log that's whole, short or lost.
 - That a request doesn't read the whole inventory, all past transfers or all removed assets.
 - That schools are kept apart, and that someone who's moved or disabled loses their access.
+- That a withdrawn invitation lets nobody in, and that a delayed one still works. Generated
+  invitations, withdrawals, outages and restarts are compared with a plain model.
 - That a handover shuts out every other manager and nobody else, and that a refused start changes
   nobody's access. Generated starts are compared with a plain model, and every route is called as a
   former manager and as the public.

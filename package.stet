@@ -16,6 +16,10 @@ limits src/main.stet
   nobody may use members.sign_up_as_guest, members.sign_up_with_identity
   nobody may use members.add_account, members.set_role, password_reset.invite_by_hand
 
+  // Every code is mailed by one function, which checks that an invitation still stands.
+  only src/account_mail may use password_reset.send_codes, src/access.recipient
+  nobody may use password_reset.mail_codes
+
   // Only a start can change who the office manager is.
   only src/main may use src/office.stet
   only src/office may use members.allowed_by_app, src/access.manager_ids

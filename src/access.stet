@@ -4,6 +4,7 @@
 import sql
 import server/db { Tx }
 import server/http { MaybeStaff, SignedIn, Staff }
+import server/members { Member }
 import server/members_sql
 import server/row_ids { Id }
 import server/tables
@@ -159,6 +160,12 @@ pub fn schools_for_manager(_: Manager) -> sql.Writable<Schools, sql.Everyone> { 
 
 pub fn technicians_for_manager(_: Manager) -> sql.Writable<Technicians, sql.Everyone> {
   Technicians.rows()
+}
+
+// ## What the service may reach as it mails a code
+
+pub fn recipient(member: Member) -> sql.Rows<Technicians> {
+  Technicians.rows().where("id = {member.id}").read_only()
 }
 
 // ## What the service may reach as it starts

@@ -330,5 +330,17 @@ pub Migrations is db.Schema {
           where description is not null
         """,
     ),
+
+    // Until someone has a password, they're mailed a code only while this is true. The older rows
+    // don't say whether a person was invited again after being disabled, so that counts as not. An
+    // older build would mail them anyway.
+    db.step(
+      "add_technician_has_invitation",
+      """
+        alter table technician add column has_invitation boolean not null default true;
+        update technician set has_invitation = false
+          where id in (select id from st_member where sign_outs > 0)
+        """,
+    ).block_rollback(),
   ]
 }

@@ -87,6 +87,30 @@ test "someone who's invited again while a withdrawn invitation waits joins the s
   })
 }
 
+test "of the invitations that are waiting at an upgrade, one that was withdrawn isn't mailed" {
+  with_schools(manager => {
+    since = checkpoint()
+    set_peer("smtp", :down)
+    id = invite(manager, cy, oak).text_at("id")
+    expect invite(manager, di, oak).status() == 201
+    wait(5s)
+    disable_and_enable(manager, id)
+
+    // This leaves what the older version would have saved, with the library's own rows for the
+    // mails.
+    kill()
+    expect scenes.refusal_of("alter table technician drop column has_invitation") is none
+    expect scenes.refusal_of("delete from st_step where name = 'add_technician_has_invitation'")
+      is none
+
+    set_peer("smtp", :ok)
+    start([])
+    expect choose_password(mailed_code(since, di), password).status() == 204
+    expect_no_way_in(since, cy)
+    expect scenes.join(manager, cy, oak).id == id
+  })
+}
+
 // ## Any steps, beside a plain model
 
 type Step =

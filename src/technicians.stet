@@ -41,7 +41,8 @@ fn invite_technician(manager: Manager, edit tx: Tx, invitation: Invitation) -> C
   Created(row.required(tx.execute_one<Placement>("""
     insert into {access.technicians_for_manager(manager)} (id, school_id)
     values ({member.id}, {school.id})
-    on conflict (id) do update set school_id = excluded.school_id returning *
+    on conflict (id) do update set school_id = excluded.school_id, has_invitation = true
+    returning *
     """)))
 }
 
@@ -73,9 +74,12 @@ fn move(manager: Manager, edit tx: Tx, id: Id<Technicians>, to: Move) {
   )
 }
 
-// Ends their sessions, and any code that they've been mailed.
+// Ends their sessions, any code that they've been mailed, and any invitation that's still waiting.
 fn disable(manager: Manager, edit tx: Tx, id: Str) {
   members.disable(edit tx, id, members.as_staff(manager), accounts)
+  tx.execute(
+    "update {access.technicians_for_manager(manager)} set has_invitation = false where id = {id}"
+  )
 }
 
 fn enable(manager: Manager, edit tx: Tx, id: Str) {
