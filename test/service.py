@@ -27,13 +27,13 @@ def is_listening(port):
         return probe.connect_ex(("127.0.0.1", port)) == 0
 
 
-def start(port, manager=MANAGER):
+def start(port, manager=MANAGER, relay="log"):
     settings = {
         "PORT": str(port),
         "MANAGER_EMAIL": manager["email"],
         "MANAGER_PASSWORD": manager["password"],
         "MAIL_FROM": "tags@district.example",
-        "SMTP": "log",
+        "SMTP": relay,
     }
     with open("servers.log", "a") as log:
         program = [os.environ["PROGRAM"]]
