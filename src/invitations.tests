@@ -123,43 +123,54 @@ type Step =
   | relay_works
   | pause
   | restart
+  | restore
 
 type Steps = List<Step> where it.size <= 6
 
 // Cy never accepts before the last step. The ended codes came before the latest invitation.
-type Invitee {
+type Invitation {
+  manager: TestClient,
+  since: Checkpoint,
   id: Text,
   is_open: Bool = true,
   is_disabled: Bool = false,
   ended_codes: List<Text> = [],
 }
 
-fn Invitee.take_step(edit self, step: Step, manager: TestClient, since: Checkpoint) {
+fn Invitation.take_step(edit self, step: Step) {
   match step {
     :invite => {
-      mailed = codes_mailed(since, cy)
-      expect invite(manager, cy, oak).status() == if @is_disabled { 409 } else { 201 }
+      mailed = codes_mailed(@since, cy)
+      expect invite(@manager, cy, oak).status() == if @is_disabled { 409 } else { 201 }
       @is_open = not @is_disabled
       @ended_codes = mailed
     }
     :disable => {
-      expect manager.post("/technicians/{@id}/disable", "").status() == 204
+      expect @manager.post("/technicians/{@id}/disable", "").status() == 204
       @is_open = false
       @is_disabled = true
     }
     :enable => {
-      expect manager.post("/technicians/{@id}/enable", "").status() == 204
+      expect @manager.post("/technicians/{@id}/enable", "").status() == 204
       @is_disabled = false
     }
     :disable_and_enable => {
-      @take_step(:disable, manager, since)
-      @take_step(:enable, manager, since)
+      @take_step(:disable)
+      @take_step(:enable)
     }
     :forgot => expect forgot(cy).status() == 202
     :relay_fails => set_peer("smtp", :down, optional: true)
     :relay_works => set_peer("smtp", :ok, optional: true)
     :pause => wait(3s)
     :restart => start([])
+    :restore => {
+      // This is README.md's first statement, on a backup that was taken just now.
+      kill()
+      expect scenes.refusal_of("update st_origin set is_copy = true") is none
+      start([])
+      @manager = scenes.manager()
+      @is_open = false
+    }
   }
 }
 
@@ -167,12 +178,12 @@ fn check_invitation(steps: [Step]) {
   with_schools(manager => {
     since = checkpoint()
     set_peer("smtp", :down, optional: true)
-    var invitee = Invitee { id: invite(manager, cy, oak).text_at("id") }
-    for step in steps + [:enable, :relay_works] { invitee.take_step(step, manager, since) }
+    var invitation = Invitation { manager, since, id: invite(manager, cy, oak).text_at("id") }
+    for step in steps + [:enable, :relay_works] { invitation.take_step(step) }
     wait(1m)
 
-    for code in invitee.ended_codes { expect choose_password(code, password).status() == 403 }
-    if invitee.is_open {
+    for code in invitation.ended_codes { expect choose_password(code, password).status() == 403 }
+    if invitation.is_open {
       expect choose_password(mailed_code(since, cy), password).status() == 204
     } else {
       expect_no_way_in(since, cy)
@@ -185,12 +196,12 @@ test "after any steps, only an invitation that still stands lets its owner in" (
   check_invitation(steps)
 }
 
-test "whatever came before, a withdrawal ends an invitation until the next" (
+test "whatever came before, a withdrawal or a restore ends an invitation until the next" (
   before: Steps,
   after: Steps,
 ) {
   set_time_limit(5m)
-  check_invitation(before + [:disable_and_enable] + after)
+  check_invitation(before + [each(Step.disable_and_enable, Step.restore)] + after)
 }
 
 test "an invitation that's withdrawn just as its mail is tried gives no code that works" {
