@@ -26,7 +26,7 @@
    accepted, together with all of that transfer's tags, even if requests race or the service crashes.
 10. Removing an asset changes nothing that's recorded under any other tag.
 11. Once I've removed an asset, no lookup or list shows it, unless someone records it again.
-12. A withdrawn invitation never lets anyone in.
+12. A withdrawn invitation never lets anyone in. Nor, after a restore, does any from before the backup.
 
 ## Other rules
 - A former manager gets 401 for an old session, 403 at login, and 202 and no mail from `/forgot`.

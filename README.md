@@ -80,7 +80,10 @@ and you can't tell whether it has. So do all of this at every restore, before yo
     select setval('batch_id_seq', greatest(max(id), LAST_BATCH) + 100) from batch;
     select setval('transfer_id_seq', greatest(max(id), LAST_TRANSFER) + 100) from transfer;
 
-The first ends every session and code, since the backup has some that were ended or used since.
+The first has the next start end every session, code and invitation, even one whose mail was still
+waiting, since the backup has some that were ended or used since. Make that start with this version,
+however old the backup is.
+
 The second has new numbers begin above the highest tag of the backup, the log and the schools. The
 others have batches' and transfers' ids go on above the backup's and the log's. A backup from before
 this service had transfers has no table for them, so run the last statement just after the start.
@@ -221,13 +224,13 @@ permission to change any account.
   under another tag changes. That includes assets from before removals.
 - That when transfers or removals race, or the service crashes, each request gets the right answer.
 - That each school holds what it ordered in a database from before transfers.
-- That the statements for restoring a backup keep sessions and codes from coming back, and the ids
-  that are in the log. That new numbers then begin above the backup's, the log's and the schools'
-  highest tags, with a log that's whole, short or lost.
+- That the statements for restoring a backup keep sessions, codes and invitations from coming back,
+  and the ids that are in the log. That new numbers then begin above the backup's, the log's and the
+  schools' highest tags, with a log that's whole, short or lost.
 - That a request doesn't read the whole inventory, all past transfers or all removed assets.
 - That schools are kept apart, and that someone who's moved or disabled loses their access.
 - That a withdrawn invitation lets nobody in, and that a delayed one still works. Generated
-  invitations, withdrawals, outages and restarts are compared with a plain model.
+  invitations, withdrawals, outages, restarts and restores are compared with a plain model.
 - That a handover shuts out every other manager and nobody else, and that a refused start changes
   nobody's access. Generated starts are compared with a plain model, and every route is called as a
   former manager and as the public.

@@ -342,5 +342,9 @@ pub Migrations is db.Schema {
           where id in (select id from st_member where sign_outs > 0)
         """,
     ).block_rollback(),
+
+    // Any invitation in a backup may have been withdrawn since. The library ends the codes that
+    // were mailed, but not the mails that are waiting.
+    db.clear_in_copies("update technician set has_invitation = false"),
   ]
 }
