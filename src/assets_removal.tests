@@ -1,6 +1,6 @@
 import keys { FakeKeys }
 import tasks
-import server/scenarios { TestClient, anonymous, kill, start }
+import server/scenarios { Reply, TestClient, anonymous, kill, start }
 import server/test_db
 import ./scenes { accept, cancel, listed, order, record, remove, send_tags }
 
@@ -50,6 +50,11 @@ fn looked_up(by: TestClient, tag: Str) -> (Text, Text) {
 }
 
 const tablet: Str = `{"description":"Tablet","serial_number":null,"location":null}`
+
+// Takes the location as JSON.
+fn laptop_in(location: Str) -> Text {
+  `{"description":"Laptop","serial_number":"SN1","location":` + "{location}}"
+}
 
 test "only the holding school or the manager removes an asset, and a refusal changes nothing" {
   with_equipment(people => {
@@ -172,32 +177,50 @@ test "a tag that has moved stays with its new school when its asset is removed" 
   })
 }
 
-test "a tag whose asset is removed stays in its pending transfer, and goes where the rest go" {
-  with_equipment(people => {
-    People { ann, eve, .. } = people
-    sent = send_tags(ann, oak, elm, [projector, laptop])
-    expect remove(eve, laptop).status() == 404
-    expect remove(ann, laptop).status() == 204
-    expect looked_up(eve, laptop) == ("Oak High", "null")
-    expect eve.get("/transfers").json_at("items") == "[{sent.body}]"
+fn is_in_transfer(reply: Reply) -> Bool {
+  reply.status() == 409 and reply.text_at("code") == "in_transfer"
+}
 
-    is_accepted = each(true, false)
-    expect (if is_accepted { accept(eve, 1) } else { cancel(eve, 1) }).status() == 200
-    school = if is_accepted { "Elm Middle" } else { "Oak High" }
-    expect looked_up(eve, laptop) == (school, "null")
-    expect looked_up(eve, projector).0 == school
-    expect inventory(ann, oak) + inventory(eve, elm) == [projector, drill]
+test "while its tag is in a pending transfer, an asset can't be removed or swapped for another" {
+  with_equipment(people => {
+    People { manager, ann, eve } = people
+    _ = send_tags(ann, oak, elm, [laptop])
+    (before, path) = (saved_rows(), "/assets/{laptop}")
+    for by in [ann, manager] {
+      expect is_in_transfer(remove(by, laptop))
+      for other in [
+        `{"description": "Broken chair", "serial_number": "SN1"}`,
+        `{"description": "laptop", "serial_number": "SN1"}`,
+        `{"description": "Laptop", "serial_number": "SN2"}`,
+        `{"description": "Laptop", "serial_number": null}`,
+        `{"description": "Laptop", "location": "Room 12"}`,
+      ] {
+        expect is_in_transfer(by.put(path, other))
+      }
+    }
+
+    expect remove(eve, laptop).status() == 404 and record(eve, laptop, "Saw").status() == 404
+    expect remove(anonymous(), laptop).status() == 401
+    expect record(anonymous(), laptop, "Saw").status() == 401
+    expect record(ann, laptop, "").status() == 400
+    expect saved_rows() == before
+    expect looked_up(eve, laptop) == ("Oak High", laptop_in(`"Room 12"`))
+
+    expect ann.put(path, laptop_in(`"Loading dock"`)).status() == 204
+    expect looked_up(eve, laptop) == ("Oak High", laptop_in(`"Loading dock"`))
+    expect remove(ann, projector).status() == 204
+    expect accept(eve, 1).status() == 200
+    expect looked_up(eve, laptop) == ("Elm Middle", laptop_in("null"))
+    expect remove(eve, laptop).status() == 204
   })
 }
 
-test "removing an asset and recording another doesn't free its tag from a pending transfer" {
+test "to correct an asset, the sender cancels its transfer, records it and sends it again" {
   with_equipment(people => {
     People { ann, eve, .. } = people
-    _ = send_tags(ann, oak, elm, [laptop])
-    _ = remove(ann, laptop)
+    _ = cancel(ann, send_tags(ann, oak, elm, [laptop]).int_at("id"))
     expect record(ann, laptop, "Tablet").status() == 204
-    expect send_tags(ann, oak, elm, [laptop]).status() == 409
-    expect accept(eve, 1).status() == 200
+    expect accept(eve, send_tags(ann, oak, elm, [laptop]).int_at("id")).status() == 200
     expect looked_up(eve, laptop) == ("Elm Middle", tablet)
   })
 }
@@ -219,29 +242,49 @@ test "an asset that's removed as another is recorded leaves nothing, or just the
   })
 }
 
-test "an asset that's removed as its tag is sent is gone, whether or not the transfer is made" {
+test "of a removal and a transfer of the same asset at once, one is refused" {
   set_time_limit(5m)
   with_equipment(people => {
-    statuses = simulate(only: [], () => {
-      tasks.all(
-        () => remove(people.ann, laptop).status(),
-        () => send_tags(people.manager, oak, elm, [projector, laptop]).status(),
-      )
+    People { manager, ann, eve } = people
+    _ = cancel(ann, send_tags(ann, oak, elm, [laptop]).int_at("id"))
+    expect record(ann, laptop, "Tablet").status() == 204
+    (removed, sent) = simulate(only: [], () => {
+      tasks.all(() => remove(manager, laptop), () => send_tags(ann, oak, elm, [projector, laptop]))
     })
 
-    expect statuses is (204, 201 | 409)
-    transfers = people.eve.get("/transfers")
-    expect transfers.int_at("items.size") == if statuses.1 == 201 { 1 } else { 0 }
-    if statuses.1 == 201 {
-      expect accept(people.eve, transfers.int_at("items.0.id")).status() == 200
+    if sent.status() == 201 {
+      expect is_in_transfer(removed)
+      expect accept(eve, sent.int_at("id")).status() == 200
+      expect looked_up(ann, laptop) == ("Elm Middle", tablet)
+    } else {
+      expect (removed.status(), sent.status(), sent.text_at("code")) == (204, 409, "no_asset")
+      expect listed(eve.get("/transfers"), "status") == ["canceled"]
+      expect looked_up(ann, laptop) == ("Oak High", "null")
     }
-
-    school = if statuses.1 == 201 { "Elm Middle" } else { "Oak High" }
-    expect looked_up(people.ann, laptop) == (school, "null")
   })
 }
 
-test "as a transfer is accepted, the sender either removes an asset first or is refused" {
+test "an asset that's swapped as its tag is sent is either swapped first or kept" {
+  set_time_limit(5m)
+  with_equipment(people => {
+    People { manager, ann, eve } = people
+    (recorded, as_sent) = simulate(only: [], () => {
+      tasks.all(
+        () => record(manager, laptop, "Tablet"),
+        () => {
+          expect send_tags(ann, oak, elm, [laptop]).status() == 201
+          looked_up(eve, laptop).1
+        },
+      )
+    })
+
+    expect recorded.status() == 204 or is_in_transfer(recorded)
+    expect as_sent == if recorded.status() == 204 { copy tablet } else { laptop_in(`"Room 12"`) }
+    expect looked_up(eve, laptop).1 == as_sent
+  })
+}
+
+test "as a transfer is accepted, the sender can't remove its asset, before or after" {
   set_time_limit(5m)
   with_equipment(people => {
     _ = send_tags(people.ann, oak, elm, [projector, laptop])
@@ -249,10 +292,8 @@ test "as a transfer is accepted, the sender either removes an asset first or is 
       tasks.all(() => remove(people.ann, laptop).status(), () => accept(people.eve, 1).status())
     })
 
-    expect statuses is (204 | 404, 200)
-    moved = `{"description":"Laptop","serial_number":"SN1","location":null}`
-    expect looked_up(people.eve, laptop)
-      == ("Elm Middle", if statuses.0 == 204 { "null" } else { moved })
+    expect statuses is (409 | 404, 200)
+    expect looked_up(people.eve, laptop) == ("Elm Middle", laptop_in("null"))
   })
 }
 

@@ -332,3 +332,52 @@ test "in a database from before removals, an asset can be removed, and its tag k
     },
   )
 }
+
+const steps_before_kept_assets = 36
+
+// Oak has sent the projector and the laptop to Elm, and then removed the projector.
+const rows_before_kept_assets: Sql = """
+  insert into st_member (id, name, stamp) values ('old', 'old@oak.example', '');
+  insert into school (name) values ('Oak'), ('Elm');
+  update tag_counter set next_serial = 1000002;
+  with batches as (
+    insert into batch (school_id, ordered_by, count, first_tag, last_tag)
+    values (1, 'old', 2, '10000004', '10000012'))
+  insert into tag values ('10000004', 1), ('10000012', 1);
+  insert into asset values ('10000004', 'Projector', null, null, 1), ('10000012', 'Laptop', 'SN1', null, 1);
+  with sent as (insert into transfer (from_school_id, to_school_id, tags) values (1, 2, '\{10000004,10000012}'))
+  update asset set pending_transfer_id = 1;
+  update asset set description = null where number = '10000004'
+  """
+
+test "a transfer that's pending at an upgrade keeps its assets, and can be closed if it has lost one" {
+  test_db.run(
+    main.main,
+    Migrations.steps[..steps_before_kept_assets],
+    settings: scenes.settings(),
+    inserts: [rows_before_kept_assets],
+    () => {
+      (manager, projector, laptop) = (scenes.manager(), "10000004", "10000012")
+      ann = scenes.join(manager, "ann@oak.example", 1).client
+      eve = scenes.join(manager, "eve@elm.example", 2).client
+      expect scenes.remove(ann, projector).status() == 204
+      for refused in [scenes.record(ann, projector, "Projector"), scenes.remove(ann, laptop)] {
+        expect refused.status() == 409 and refused.text_at("code") == "in_transfer"
+      }
+
+      (closed, holder, school) = if each(true, false) {
+        (scenes.accept(eve, 1), eve, 2)
+      } else {
+        (scenes.cancel(eve, 1), ann, 1)
+      }
+
+      expect closed.status() == 200
+      for tag in [projector, laptop] {
+        expect eve.get("/lookup?tag={tag}").int_at("school.id") == school
+      }
+
+      expect listed(holder.get("/schools/{school}/assets"), "tag") == [laptop]
+      expect scenes.record(holder, projector, "Projector").status() == 204
+    },
+  )
+}
