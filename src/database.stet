@@ -343,6 +343,18 @@ pub Migrations is db.Schema {
         """,
     ).block_rollback(),
 
+    // What a school accepts is what was sent. That covers the updates that join and leave a
+    // transfer.
+    db_rules.on_update(
+      "asset_is_kept_in_transfer",
+      "asset",
+      """
+        (old.pending_transfer_id is null and new.pending_transfer_id is null)
+          or (new.description is not distinct from old.description
+            and new.serial_number is not distinct from old.serial_number)
+        """,
+    ),
+
     // Any invitation in a backup may have been withdrawn since. The library ends the codes that
     // were mailed, but not the mails that are waiting.
     db.clear_in_copies("update technician set has_invitation = false"),

@@ -252,6 +252,32 @@ test "a transfer can't be redirected or deleted, and never changes once it's clo
   })
 }
 
+test "from when it's sent until that's closed, an asset keeps its description and serial number" {
+  with_pending_transfer(_ => {
+    forgeries: List<sql.Statement> = [
+      "update asset set description = 'Broken chair' where number = '10000004'",
+      "update asset set description = null where number = '10000004'",
+      "update asset set serial_number = 'SN2' where number = '10000004'",
+      """
+        with closed as (update transfer set status = 'accepted', closed_at = now())
+        update asset set school_id = 2, pending_transfer_id = null, description = 'Broken chair'
+        where pending_transfer_id = 1
+        """,
+      """
+        with sent as (
+          insert into transfer (from_school_id, to_school_id, tags) values (1, 2, array['10000020'])
+          returning id)
+        update asset set pending_transfer_id = (select id from sent), description = null
+        where number = '10000020'
+        """,
+    ]
+    for forged in forgeries { expect is_refused_by("asset_is_kept_in_transfer", forged) }
+
+    expect refusal_of("update asset set location = 'The van'") is none
+    expect refusal_of("update asset set description = 'Saw' where number = '10000020'") is none
+  })
+}
+
 const steps_before_transfers = 23
 
 const rows_before_transfers: Sql = """

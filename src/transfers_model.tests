@@ -21,6 +21,24 @@ table Label | tag: Str {
   d         | "10000036"
 }
 
+table Equipment  | description: Str | serial_number: Str? {
+  drill          | "Drill"          | none
+  saw            | "Saw"            | none
+  numbered_drill | "Drill"          | some("SN1")
+  other_drill    | "Drill"          | some("SN2")
+}
+
+fn Equipment.json(self, room: Text?) -> Text {
+  json.encode(Recorded {
+    description: @description,
+    serial_number: @serial_number.map(it => copy it),
+    location: room,
+  })
+}
+
+data Recorded { description: Text, serial_number: Text?, location: Text? }
+Recorded is json.Json { writes_null = true }
+
 // `entitled` is the technician of the school that the request is for, so that many requests work.
 type Caller = entitled | manager | technician(Place)
 
@@ -31,13 +49,13 @@ type Action =
   | send(Caller, Place, Label, Label?)
   | accept(Caller, Age)
   | cancel(Caller, Age)
-  | record(Caller, Label)
+  | record(Caller, Label, Equipment)
   | remove(Caller, Label)
   | send_and_accept(Place, Label)
 
 type Actions = List<Action> where it.size <= 20
 
-data Item { holder: Place, has_asset: Bool, room: Text? }
+data Item { holder: Place, asset: Equipment?, room: Text? }
 data Move { from: Place, to: Place, labels: List<Label>, status: Text }
 data Model { items: List<Item>, moves: List<Move> }
 
@@ -49,14 +67,17 @@ fn Caller.is_of(self, place: Place, entitled: Place) -> Bool {
   }
 }
 
+fn Model.is_pending(self, label: Label) -> Bool {
+  @moves.any(move => move.status == "pending" and move.labels.has(label))
+}
+
 // Each of these four returns the status that the ticket gives.
 fn Model.send(edit self, by: Caller, from: Place, to: Place, labels: [Label]) -> Int {
   if from == to or (labels is [first, second] and first == second) { return 400 }
   if not by.is_of(from, from) { return 404 }
   if labels.any(label => @items[Int(label)].holder != from) { return 404 }
   for label in labels {
-    is_pending = @moves.any(move => move.status == "pending" and move.labels.has(label))
-    if is_pending or not @items[Int(label)].has_asset { return 409 }
+    if @is_pending(label) or @items[Int(label)].asset is none { return 409 }
   }
 
   @moves.push(Move { from, to, labels: labels.sorted_by(label => Int(label)), status: "pending" })
@@ -78,17 +99,19 @@ fn Model.close(edit self, by: Caller, at: Int, status: Str) -> Int {
   200
 }
 
-fn Model.record(edit self, by: Caller, label: Label, room: Str) -> Int {
+fn Model.record(edit self, by: Caller, label: Label, equipment: Equipment, room: Str) -> Int {
   holder = @items[Int(label)].holder
   if not by.is_of(holder, holder) { return 404 }
-  @items[Int(label)] = Item { holder, has_asset: true, room: copy room }
+  if @is_pending(label) and @items[Int(label)].asset != some(equipment) { return 409 }
+  @items[Int(label)] = Item { holder, asset: equipment, room: copy room }
   204
 }
 
 fn Model.remove(edit self, by: Caller, label: Label) -> Int {
   holder = @items[Int(label)].holder
   if not by.is_of(holder, holder) { return 404 }
-  @items[Int(label)] = Item { holder, has_asset: false, room: none }
+  if @is_pending(label) { return 409 }
+  @items[Int(label)] = Item { holder, asset: none, room: none }
   204
 }
 
@@ -129,10 +152,10 @@ fn act(edit model: Model, clients: Clients, action: Action, room: Str) {
       act(edit model, clients, :send(:entitled, to, label, none), room)
       act(edit model, clients, :accept(:entitled, 0), room)
     }
-    :record(by, label) => {
-      asset = json.object().put("description", "Drill").put("location", room).finish()
+    :record(by, label, equipment) => {
+      asset = equipment.json(copy room)
       reply = clients.of(by, model.items[Int(label)].holder).put("/assets/{label.tag}", asset)
-      expect reply.status() == model.record(by, label, room)
+      expect reply.status() == model.record(by, label, equipment, room)
     }
     :remove(by, label) => {
       reply = remove(clients.of(by, model.items[Int(label)].holder), label.tag)
@@ -146,16 +169,13 @@ fn compare(model: Model, clients: Clients) {
   for label in Label.all {
     (item, found) = (model.items[Int(label)], manager.get("/lookup?tag={label.tag}"))
     expect found.text_at("school.name") == item.holder.title
-    expect (found.json_at("asset") != "null") == item.has_asset
-    if item.has_asset {
-      expect found.json_at("asset.location") == json.encode(item.room)
-    }
+    expect found.json_at("asset") == (item.asset.map(asset => asset.json(item.room)) else "null")
   }
 
   for place in Place.all {
     technician = clients.technicians[Int(place)]
     held = Label.all.filter(label => {
-      model.items[Int(label)].holder == place and model.items[Int(label)].has_asset
+      model.items[Int(label)].holder == place and model.items[Int(label)].asset is not none
     })
 
     expect listed(technician.get("/schools/{place.id}/assets"), "tag")
@@ -188,13 +208,17 @@ test "after any transfers, lookups, lists and sheets agree with a plain model" (
     _ = order(manager, district.elm, 1)
     items = Label.all.map(label => {
       if label is not :c { _ = record(manager, label.tag, "Drill") }
-      Item { holder: if label is :d { :elm } else { :oak }, has_asset: label is not :c, room: none }
+      Item {
+        holder: if label is :d { :elm } else { :oak },
+        asset: if label is :c { none } else { some(Equipment.drill) },
+        room: none,
+      }
     })
 
     // One transfer is pending from the start, so that even a short run has one to close.
     var model = Model { items, moves: [] }
     act(edit model, clients, :send(:entitled, :elm, :b, :a), "")
-    act(edit model, clients, :record(:entitled, :a), "The hall")
+    act(edit model, clients, :record(:entitled, :a, :drill), "The hall")
     for step, action in actions { act(edit model, clients, action, "Room {step}") }
     compare(model, clients)
   })
