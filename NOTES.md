@@ -1,12 +1,7 @@
 # Notes
 
 ## Open questions
-- The ticket for removing assets says that the tag is then as it was before anything was recorded,
-  and on its batch's sheet. For a tag that has moved to another school, that would break rules 6 and
-  9. So it stays with the school that holds it, and is on the sheet of the transfer that brought it
-  there, and not its batch's. Is that what's wanted?
-- Should removing an asset be refused while its tag is in a pending transfer? The ticket gives no
-  such refusal, so it gets 204. The receiving school may then accept a tag that has no asset.
+None.
 
 ## Rules that must always hold
 1. Every tag that's issued passes the Damm check.
@@ -27,6 +22,8 @@
 10. Removing an asset changes nothing that's recorded under any other tag.
 11. Once I've removed an asset, no lookup or list shows it, unless someone records it again.
 12. A withdrawn invitation never lets anyone in. Nor, after a restore, does any from before the backup.
+13. From when a transfer is sent until it's accepted or canceled, its assets keep their descriptions
+    and serial numbers.
 
 ## Other rules
 - A former manager gets 401 for an old session, 403 at login, and 202 and no mail from `/forgot`.
@@ -53,8 +50,12 @@
 - A transfer's tags are taken as they're written. Any other string, even a tag with a space around
   it, is a tag that the sender doesn't hold. A body over 64 KiB gets 413, as on any route, and that
   comes before the 400 for too many tags.
-- While a transfer is pending, the sender still holds its tags, and can record or remove their assets.
-  A tag whose asset is removed stays in the transfer, and moves with the rest if that's accepted.
+- While a transfer is pending, the sender still holds its tags. Removing one's asset, or recording a
+  different description or serial number, gets 409 with `in_transfer`, even for the manager. They're
+  compared exactly, and leaving out a serial number that it has is a difference. Any 400, 401 or 404
+  comes first. Recording the same two gets 204, and replaces the location.
+- A tag that lost its asset in a pending transfer, under an earlier version, still goes where the rest
+  go. Until then, removing from it gets 204, and recording under it gets that 409.
 - A third school's technician gets 404 from every route about a transfer. The sender's technicians
   get 403 for accepting it, and for its sheet. Both come before any 409.
 - A transfer that isn't pending never changes again, and accepting or canceling it gets 409. Its
@@ -80,9 +81,9 @@
   whether or not the tag has an asset.
 - Recording an asset replaces all that was recorded under its tag. Each field has up to 200
   characters. A tag that fails its check or wasn't issued gets 404, and so does removing from one.
-- Removing an asset leaves its tag as an unused label of the school that holds it. Its batch's count,
-  and how many tags anyone may order, stay the same. Removing from a tag that has no asset gets 204,
-  and changes nothing.
+- Removing an asset leaves its tag as an unused label of the school that holds it, even if another
+  ordered it. Its batch's count, and how many tags anyone may order, stay the same. Removing from a tag
+  that has no asset gets 204, and changes nothing.
 - A school's name is one line of up to 100 characters, with something visible and no space at either
   end. It can't start with =, +, - or @, which a spreadsheet that opened the sheet would run.
 - A new school gets 409 if its name differs from another's only in case, in the kind or number of

@@ -96,7 +96,7 @@ All else that was done after the backup is undone. So before you let technicians
 and move them again, and invite again any who are listed as `invited`. Anyone who changed their
 password has the old one back, and should reset it. A label from a lost batch is looked up as
 `not_issued` and can't have an asset, so replace it. An asset that was removed since the backup is
-back, so remove it again.
+back, so remove it again, once any transfer that it's in is closed.
 
 Transfers go back to how they were at the backup, and so does who holds each tag, and in which room.
 One that was sent since is gone, and gets 404. One that was pending then is pending again, even if it
@@ -133,6 +133,10 @@ at Elm Middle does the rest.
     call $api/assets/10000012 -X PUT --json '{"description": "Laptop", "location": "Room 3"}'
     call $api/schools/2/assets             # lists the laptop, in Room 3
     call $api/assets/10000012 -X DELETE    # it's scrapped, and Elm Middle keeps the label
+
+While a transfer is pending, only its assets' locations can change. Removing one, or recording another
+description or serial number, gets 409 with the code `in_transfer`. To correct one, cancel the
+transfer, correct it, and send it again.
 
 | Route | Who | |
 |-|-|-|
@@ -201,6 +205,8 @@ takes a technician for the manager, is only tested.
   removed. That `DELETE` does remove it is only tested.
 - A tag is in at most one pending transfer. A transfer's schools and tags never change, it's never
   deleted, and once it's closed it never changes at all.
+- An asset's description and serial number don't change while its tag is in a pending transfer, or
+  as it joins or leaves one. That the request then gets 409 is only tested.
 
 When the rules about tags were added, the tags that were already stored were put through the Damm check, but
 weren't compared with their batches or the counter. Writing tags by direct SQL isn't supported.
