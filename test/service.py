@@ -27,17 +27,20 @@ def is_listening(port):
         return probe.connect_ex(("127.0.0.1", port)) == 0
 
 
-def start(port, manager=MANAGER, relay="log"):
-    settings = {
+def settings(port, manager=MANAGER, relay="log"):
+    return os.environ | {
         "PORT": str(port),
         "MANAGER_EMAIL": manager["email"],
         "MANAGER_PASSWORD": manager["password"],
         "MAIL_FROM": "tags@district.example",
         "SMTP": relay,
     }
+
+
+def start(port, manager=MANAGER, relay="log"):
     with open("servers.log", "a") as log:
         program = [os.environ["PROGRAM"]]
-        servers.append(subprocess.Popen(program, env=os.environ | settings, stdout=log, stderr=log))
+        servers.append(subprocess.Popen(program, env=settings(port, manager, relay), stdout=log, stderr=log))
     wait_for(lambda: is_listening(port), "the server to listen")
 
 
