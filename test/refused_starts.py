@@ -3,10 +3,21 @@
 # reads the runtime's own settings.
 import os
 import subprocess
+from itertools import product
 
 from service import MANAGER, PORTS, call, send, settings, start, stop_all
 
 SUCCESSOR = MANAGER | {"email": "new@district.example"}
+
+# README.md's settings, the others that `stet needs -v` lists, and the runtime's.
+NAMES = """
+    DATABASE_URL MANAGER_EMAIL MANAGER_PASSWORD MAIL_FROM SMTP SMTP_LOGIN HOST PORT HOSTS STET_BEHIND_PROXY
+    SQL_POOL STET_AUDIT STET_LINGER STET_TAKE_OVER
+    STET_CORES STET_MEMORY STET_BACKGROUND_THREADS STET_ACCESS_LIMITS STET_KEYS STET_TLS_POLICY
+    """.split()
+
+# The last is an address that no machine has.
+VALUES = ["auto", "-1", "1.5", "192.0.2.1"]
 
 
 def hand_over():
@@ -36,6 +47,17 @@ try:
     start(PORTS[0])
     call(200, "POST", "/login", body=MANAGER)
     token = hand_over()
+
+    # Port 0 asks for any free port.
+    handed_back = []
+    for name, value, port in product(NAMES, VALUES, [PORTS[1], 0]):
+        changes = {"PORT": str(port), name: value}
+        is_refused = try_start(changes) is not None
+        if not has_office(token):
+            if is_refused:
+                handed_back.append(str(changes))
+            token = hand_over()
+    assert not handed_back, "\n".join(handed_back)
 
     for value in ["auto", "1.5", "500m"]:
         code, log = try_start({"STET_CORES": value})
