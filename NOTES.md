@@ -24,13 +24,14 @@ None.
 12. A withdrawn invitation never lets anyone in. Nor, after a restore, does any from before the backup.
 13. From when a transfer is sent until it's accepted or canceled, its assets keep their descriptions
     and serial numbers.
+14. A start that's refused changes nobody's access.
 
 ## Other rules
 - A former manager gets 401 for an old session, 403 at login, and 202 and no mail from `/forgot`.
   They aren't listed among the technicians. Inviting their address gets 409, and enabling them 403.
 - A start is refused if `MANAGER_EMAIL` has a space around it, or is a new address that no mail could
   be sent to. A new manager's password can't be all spaces, or have a control character.
-- A start that fails because its port is taken hands nothing over. One that's cut short has either
+- A start that can't listen at its host and port counts as refused. One that's cut short has either
   handed over completely or changed nothing.
 - An empty `MANAGER_EMAIL` counts as unset. Until a start names someone, any managers whom earlier
   versions left behind keep their access.

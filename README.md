@@ -41,6 +41,7 @@ office back.
 - If the address can't be made the manager's, the service exits with 2, names the setting that's
   wrong, and changes nobody's access. That covers a technician's address, text that isn't an address,
   and a new address whose password is missing or not allowed.
+- A start that's refused for any other setting changes nobody's access either.
 
 ### Upgrading from a version without transfers
 Stop every old copy before you start a new one. An old copy that's left running goes by the school
@@ -239,7 +240,8 @@ permission to change any account.
   invitations, withdrawals, outages, restarts and restores are compared with a plain model.
 - That a handover shuts out every other manager and nobody else, and that a refused start changes
   nobody's access. Generated starts are compared with a plain model, and every route is called as a
-  former manager and as the public.
+  former manager and as the public. The built program is started with wrong values for each setting
+  in test/refused_starts.py.
 - That a start which is cut short, or races another copy's, leaves one manager.
 - That no reply tells the public what has been issued, or tells the public or a technician which
   addresses have accounts. How long a reply takes isn't compared.

@@ -2,6 +2,7 @@
 // database. NOTES.md has the rules that must always hold, and README.md says what checks each.
 
 import cores
+import net
 import settings
 import system
 import server/account
@@ -53,8 +54,9 @@ fn main() {
   port = settings.port("PORT") else 8080
   http_config = http.Config { max_body: 65_536, staff_role: manager_role }
 
-  // Check the settings first, since a migration can't be undone.
+  // Check every setting first, since a refused start mustn't migrate or hand the office over.
   http_config.validate(host)
+  _ = cores.count()  // The runtime only checks STET_CORES once something asks for it.
   sender = account_mail.sender_from_settings()
   _ = account_mail.relay_from_settings()
   manager_email = office.email_from_settings()
@@ -66,7 +68,8 @@ fn main() {
   opened.migrate<database.Migrations>()
 
   // A start that can't have its port mustn't hand the office over. Requests wait until `serve`.
-  config.reserve_port(host, port)
+  // Port 0 can't be reserved, so listen for a moment, to find out whether the host will do.
+  if port == 0 { _ = net.listen(host, port) } else { config.reserve_port(host, port) }
 
   with Db = opened, session.Sessions = session_sql.in_db() {
     office.hand_to(manager_email)
