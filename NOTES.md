@@ -1,7 +1,10 @@
 # Notes
 
 ## Open questions
-None.
+- Should the upgrade also end the codes of anyone who was once disabled and hasn't yet accepted? The
+  older version's data doesn't tell a second invitation's code from one that it mailed for a withdrawn
+  invitation. So such a code works until its seven days are up, but no more are mailed until that
+  person is invited again.
 
 ## Rules that must always hold
 1. Every tag that's issued passes the Damm check.
@@ -33,6 +36,8 @@ None.
   be sent to. A new manager's password can't be all spaces, or have a control character.
 - A start that can't listen at its host and port counts as refused. One that's cut short has either
   handed over completely or changed nothing.
+- The first start after a restore ends the backup's sessions, codes and invitations as it opens the
+  database, even if it's then refused. No start would have let them be used.
 - An empty `MANAGER_EMAIL` counts as unset. Until a start names someone, any managers whom earlier
   versions left behind keep their access.
 - A tag is eight digits: a serial number from 1000000 to 9999999, and its check digit. None starts

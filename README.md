@@ -59,7 +59,11 @@ has started, an old one won't.
 
 The old version didn't record whether someone who had been disabled was invited again. So anyone who
 was ever disabled, and is still listed as `invited`, is mailed no more codes until you invite them
-again. A code that they were already mailed still works, unless you disable them.
+again. A code that they were already mailed still works, unless you disable them, or someone asks
+`/forgot` for another.
+
+A transfer that's pending at the upgrade keeps its assets from then on. If one of its tags has already
+lost its asset, it can still be accepted.
 
 ### Restoring a backup
 Keep the service's log, which has a line for each order, such as `issued batch 7, with tags
@@ -236,8 +240,6 @@ permission to change any account.
   schools' highest tags, with a log that's whole, short or lost.
 - That a request doesn't read the whole inventory, all past transfers or all removed assets.
 - That schools are kept apart, and that someone who's moved or disabled loses their access.
-- That a withdrawn invitation lets nobody in, and that a delayed one still works. Generated
-  invitations, withdrawals, outages, restarts and restores are compared with a plain model.
 - That a handover shuts out every other manager and nobody else, and that a refused start changes
   nobody's access. Generated starts are compared with a plain model, and every route is called as a
   former manager and as the public. The built program is started with wrong values for each setting
@@ -245,5 +247,7 @@ permission to change any account.
 - That a start which is cut short, or races another copy's, leaves one manager.
 - That no reply tells the public what has been issued, or tells the public or a technician which
   addresses have accounts. How long a reply takes isn't compared.
+- That a withdrawn invitation lets nobody in, and that a delayed one still works. Generated
+  invitations, withdrawals, outages, restarts and restores are compared with a plain model.
 - Invitations, resets, sessions, passwords and the limit on orders. Each time limit is tried just
   before and just after it runs out.
