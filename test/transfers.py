@@ -68,5 +68,18 @@ try:
     replies = at_once(*((f"/transfers/{sent['id']}/accept", technician[receiver]) for _, sent in replies))
     assert [status for status, _ in replies] == [200] * 20, replies
     assert sum(pages_of(receiver), []) == tags
+
+    # Of a transfer and a removal of its asset, one is refused.
+    with ThreadPoolExecutor(2) as pool:
+        for tag in tags[:100]:
+            sending = pool.submit(send, "POST", *transfer(receiver, holder, [tag]), port=PORTS[0])
+            removing = pool.submit(send, "DELETE", f"/assets/{tag}", manager, port=PORTS[1])
+            outcome = [
+                (status, reply["code"] if status == 409 else None)
+                for status, reply in [sending.result(), removing.result()]
+            ]
+            assert outcome in ([(201, None), (409, "in_transfer")], [(409, "no_asset"), (204, None)]), outcome
+            has_asset = call(200, "GET", f"/lookup?tag={tag}", manager)["asset"] is not None
+            assert has_asset == (outcome[0][0] == 201)
 finally:
     stop_all()
