@@ -160,7 +160,7 @@ test "a stranger gets the same reply, and no mail" {
 test "the manager can't disable themselves" {
   with_server(() => {
     id = scenes.log_in(manager_email, manager_password).text_at("id")
-    expect scenes.manager().post("/technicians/{id}/disable", "").status() == 403
+    expect scenes.disable(scenes.manager(), id).status() == 403
     expect scenes.manager().get("/technicians").status() == 200
   })
 }

@@ -165,8 +165,7 @@ test "a sheet is for its school's technicians, and one who moves loses it" {
     expect district.ann.get(path).body == "tag,school\r\n10000004,Oak\r\n"
     expect district.bo.get(path).status() == 404
 
-    to_elm = json.object().put("school_id", district.elm).finish()
-    expect district.manager.put("/technicians/{cy.id}/school", to_elm).status() == 204
+    expect scenes.move_to(district.manager, cy.id, district.elm).status() == 204
     expect cy.client.get(path).status() == 404
     expect order(cy.client, district.oak, 1).status() == 404
     expect order(cy.client, district.elm, 1).status() == 201

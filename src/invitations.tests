@@ -1,7 +1,7 @@
 // Whether an invitation lets its owner in, when its mail has to wait for the relay.
 import keys { FakeKeys }
 import server/scenarios { Checkpoint, TestClient, checkpoint, kill, set_peer, start, wait }
-import ./scenes { choose_password, forgot, invite, log_in, mailed_code, password }
+import ./scenes { choose_password, forgot, invite, log_in, mailed_code, mailed_codes, password }
 
 with scenarios
 with Keys, KeyChecks = FakeKeys.with_keys([("DATABASE_URL", "".bytes)])
@@ -21,8 +21,8 @@ fn with_schools(scene: fn(TestClient)) {
 }
 
 fn disable_and_enable(manager: TestClient, id: Str) {
-  expect manager.post("/technicians/{id}/disable", "").status() == 204
-  expect manager.post("/technicians/{id}/enable", "").status() == 204
+  expect scenes.disable(manager, id).status() == 204
+  expect scenes.enable(manager, id).status() == 204
 }
 
 // A mail that got 421 is tried again five minutes later.
@@ -31,15 +31,9 @@ fn bring_relay_back() {
   wait(330s)
 }
 
-// Oldest first.
-fn codes_mailed(since: Checkpoint, email: Str) -> List<Text> {
-  since.outgoing_calls("MAIL {email}")
-    .map(mail => copy (mail.body.cut_text("Code: ").1 else "").trim())
-}
-
 fn expect_no_way_in(since: Checkpoint, email: Str) {
   for _ in 0..2 {
-    for code in codes_mailed(since, email) {
+    for code in mailed_codes(since, email) {
       expect choose_password(code, password).status() == 403
     }
 
@@ -140,18 +134,18 @@ type Invitation {
 fn Invitation.take_step(edit self, step: Step) {
   match step {
     :invite => {
-      mailed = codes_mailed(@since, cy)
+      mailed = mailed_codes(@since, cy)
       expect invite(@manager, cy, oak).status() == if @is_disabled { 409 } else { 201 }
       @is_open = not @is_disabled
       @ended_codes = mailed
     }
     :disable => {
-      expect @manager.post("/technicians/{@id}/disable", "").status() == 204
+      expect scenes.disable(@manager, @id).status() == 204
       @is_open = false
       @is_disabled = true
     }
     :enable => {
-      expect @manager.post("/technicians/{@id}/enable", "").status() == 204
+      expect scenes.enable(@manager, @id).status() == 204
       @is_disabled = false
     }
     :disable_and_enable => {

@@ -173,8 +173,7 @@ fn check_against_list(actions: [Action]) {
           if is_allowed { labels[n].description = "Drill {step}" }
         }
         :move_cy(place) => {
-          to = json.object().put("school_id", school_id(district, place)).finish()
-          expect manager.put("/technicians/{cy.id}/school", to).status() == 204
+          expect scenes.move_to(manager, cy.id, school_id(district, place)).status() == 204
           cys_school = place
         }
       }

@@ -71,10 +71,10 @@ test "a handover leaves the tags, the technicians and their invitations as they 
 
 test "no route lets a former manager back in" {
   after_handover(handover => {
-    (successor, path) = (handover.successor, "/technicians/{handover.former.id}")
+    (successor, former) = (handover.successor, handover.former)
     expect scenes.invite(successor, manager_email, handover.oak).status() == 409
-    expect successor.post("{path}/enable", "").status() == 403
-    expect successor.put("{path}/school", "\{\"school_id\": {handover.oak}}").status() == 404
+    expect scenes.enable(successor, former.id).status() == 403
+    expect scenes.move_to(successor, former.id, handover.oak).status() == 404
     expect log_in(manager_email, manager_password).status() == 403
   })
 }

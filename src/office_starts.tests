@@ -83,7 +83,8 @@ fn Office.take_step(edit self, step: Step, password: Str) {
     :ask_for_code => if @code is none {
       since = checkpoint()
       expect scenes.forgot(@manager.email).status() == 202
-      @code = scenes.mailed_code(since, "Reset your")
+      @code = scenes.mailed_code(since, @manager.email)
+      expect since.outgoing_calls("MAIL").any(mail => mail.contains("Reset your"))
     }
     :use_code => if @code is some(code) {
       expect choose_password(code, password).status() == 204
@@ -114,9 +115,7 @@ fn check_starts(steps: [Step]) {
     expect scenes.invite(manager, "bo@oak.example", oak).status() == 201
     cy = scenes.join(manager, "cy@oak.example", oak).id
     flo = scenes.invite(manager, "flo@oak.example", oak).text_at("id")
-    for id in [cy, flo] {
-      expect manager.post("/technicians/{id}/disable", "").status() == 204
-    }
+    for id in [cy, flo] { expect scenes.disable(manager, id).status() == 204 }
 
     technicians = manager.get("/technicians").body
 

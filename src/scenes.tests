@@ -4,7 +4,7 @@ import json
 import sql
 import server/db { Db, Schema }
 import server/scenarios {
-  Checkpoint, Reply, TestClient, anonymous, as_user, becomes_true, checkpoint, last_as_reply, kill,
+  Checkpoint, Reply, TestClient, anonymous, as_user, becomes_true, checkpoint, kill,
   mail_relay_address, start, start_command, wait,
 }
 import server/test_db
@@ -65,11 +65,23 @@ pub fn invite(by: TestClient, email: Str, school_id: Int) -> Reply {
   by.post("/technicians", json.object().put("email", email).put("school_id", school_id).finish())
 }
 
-// Waits for a mail to this address, and returns the code in it.
+pub fn move_to(by: TestClient, id: Str, school_id: Int) -> Reply {
+  by.put("/technicians/{id}/school", json.object().put("school_id", school_id).finish())
+}
+
+pub fn disable(by: TestClient, id: Str) -> Reply { by.post("/technicians/{id}/disable", "") }
+pub fn enable(by: TestClient, id: Str) -> Reply { by.post("/technicians/{id}/enable", "") }
+
+// Returns the code in each mail to this address, oldest first.
+pub fn mailed_codes(since: Checkpoint, email: Str) -> List<Text> {
+  since.outgoing_calls("MAIL {email}")
+    .map(mail => copy (mail.body.cut_text("Code: ").1 else panic("the mail has no code")).trim())
+}
+
+// Waits for a mail to this address, and returns the latest code.
 pub fn mailed_code(since: Checkpoint, email: Str) -> Text {
-  expect becomes_true(2m, () => since.outgoing_calls("MAIL").any(mail => mail.contains(email)))
-  body = last_as_reply(since.outgoing_calls("MAIL").filter(mail => mail.contains(email))).body
-  copy (body.cut_text("Code: ").1 else panic("the mail has no code")).trim()
+  expect becomes_true(2m, () => not mailed_codes(since, email).is_empty())
+  copy mailed_codes(since, email).last() else panic("a mail has come")
 }
 
 pub fn choose_password(code: Str, new: Str) -> Reply {

@@ -121,9 +121,9 @@ test "a disabled technician stays out until they're enabled" {
   with_server(() => {
     manager = scenes.manager()
     technician = scenes.join(manager, ann, add_school(manager, "Oak"))
-    expect technician.client.post("/technicians/{technician.id}/disable", "").status() == 403
-    expect manager.post("/technicians/nobody/disable", "").status() == 404
-    expect manager.post("/technicians/{technician.id}/disable", "").status() == 204
+    expect scenes.disable(technician.client, technician.id).status() == 403
+    expect scenes.disable(manager, "nobody").status() == 404
+    expect scenes.disable(manager, technician.id).status() == 204
     expect manager.get("/technicians").text_at("items.0.status") == "disabled"
     expect technician.client.get("/schools").status() == 401
     expect scenes.log_in(ann, password).status() == 403
@@ -133,7 +133,7 @@ test "a disabled technician stays out until they're enabled" {
     wait(1m)
     expect since.outgoing_calls("MAIL").is_empty()
 
-    expect manager.post("/technicians/{technician.id}/enable", "").status() == 204
+    expect scenes.enable(manager, technician.id).status() == 204
     expect manager.get("/technicians").text_at("items.0.status") == "active"
     expect scenes.log_in(ann, password).status() == 200
   })
@@ -145,7 +145,7 @@ test "disabling someone withdraws their invitation" {
     id = invite(manager, ann, add_school(manager, "Oak")).text_at("id")
     code = mailed_code(since, ann)
     expect manager.get("/technicians").text_at("items.0.status") == "invited"
-    expect manager.post("/technicians/{id}/disable", "").status() == 204
+    expect scenes.disable(manager, id).status() == 204
     expect choose_password(code, password).status() == 403
   })
 }
@@ -156,9 +156,9 @@ test "someone whose invitation was withdrawn has to be enabled, and then invited
     oak = add_school(manager, "Oak")
     id = invite(manager, ann, oak).text_at("id")
     code = mailed_code(since, ann)
-    expect manager.post("/technicians/{id}/disable", "").status() == 204
+    expect scenes.disable(manager, id).status() == 204
     expect invite(manager, ann, oak).status() == 409
-    expect manager.post("/technicians/{id}/enable", "").status() == 204
+    expect scenes.enable(manager, id).status() == 204
     expect choose_password(code, password).status() == 403
 
     later = checkpoint()
@@ -174,11 +174,10 @@ test "only the manager lists technicians, and moves them between schools" {
     manager = scenes.manager()
     (oak, elm) = (add_school(manager, "Oak"), add_school(manager, "Elm"))
     technician = scenes.join(manager, ann, oak)
-    (path, to_elm) = ("/technicians/{technician.id}/school", "\{\"school_id\": {elm}}")
     expect technician.client.get("/technicians").status() == 403
-    expect technician.client.put(path, to_elm).status() == 403
-    expect manager.put(path, `{"school_id": 99}`).status() == 404
-    expect manager.put(path, to_elm).status() == 204
+    expect scenes.move_to(technician.client, technician.id, elm).status() == 403
+    expect scenes.move_to(manager, technician.id, 99).status() == 404
+    expect scenes.move_to(manager, technician.id, elm).status() == 204
 
     listed = manager.get("/technicians")
     expect listed.int_at("items.size") == 1 and listed.text_at("items.0.email") == ann

@@ -233,8 +233,7 @@ test "a technician who's moved has only their new school's transfers, and not th
     cy = scenes.join(people.manager, "cy@oak.example", oak)
     oaks = send_tags(cy.client, oak, elm, [laptop]).int_at("id")
     pines = send_tags(people.eve, elm, pine, [drill]).int_at("id")
-    to_pine = json.object().put("school_id", pine).finish()
-    expect people.manager.put("/technicians/{cy.id}/school", to_pine).status() == 204
+    expect scenes.move_to(people.manager, cy.id, pine).status() == 204
 
     expect cancel(cy.client, oaks).status() == 404
     expect send_tags(cy.client, oak, elm, [projector]).status() == 404
