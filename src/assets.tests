@@ -2,7 +2,7 @@ import keys { FakeKeys }
 import tasks
 import server/scenarios
 import server/test_db
-import ./scenes { order, record, with_district }
+import ./scenes { oak, order, record, with_district }
 
 with scenarios
 with Keys, KeyChecks = FakeKeys.with_keys([("DATABASE_URL", "".bytes)])
@@ -14,7 +14,7 @@ fn saved_assets() -> List<Text> {
 
 test "an asset is recorded under its tag, and replaced as a whole" {
   with_district(district => {
-    _ = order(district.ann, district.oak, 1)
+    _ = order(district.ann, oak, 1)
     laptop = `{"description": "Laptop", "serial_number": "SN-7", "location": "Room 12"}`
     expect district.ann.put("/assets/10000004", laptop).status() == 204
     expect saved_assets() == ["10000004|Laptop|SN-7|Room 12"]
@@ -25,9 +25,9 @@ test "an asset is recorded under its tag, and replaced as a whole" {
 
 test "an asset needs a description, and a tag that was issued to the technician's school" {
   with_district(district => {
-    _ = order(district.ann, district.oak, 1)
+    _ = order(district.ann, oak, 1)
     expect record(district.ann, "10000004", "Laptop").status() == 204
-    expect record(district.bo, "10000004", "Another school's").status() == 404
+    expect record(district.eve, "10000004", "Another school's").status() == 404
     expect record(district.ann, "10000012", "Not issued").status() == 404
     expect record(district.ann, "10000040", "Mistyped").status() == 404
     for bad in [" ", "x".repeat(201), "a\u{0}b"] {
@@ -40,7 +40,7 @@ test "an asset needs a description, and a tag that was issued to the technician'
 
 test "each of an asset's fields has up to 200 characters" {
   with_district(district => {
-    _ = order(district.ann, district.oak, 1)
+    _ = order(district.ann, oak, 1)
     for long in ["description", "serial_number", "location"] {
       for (size, status) in [(200, 204), (201, 400)] {
         var asset = Map<Text, Text>.of_pairs([("description", "Laptop")])
@@ -53,7 +53,7 @@ test "each of an asset's fields has up to 200 characters" {
 
 test "when two people record one tag at once, it has one of their assets" {
   with_district(district => {
-    _ = order(district.ann, district.oak, 1)
+    _ = order(district.ann, oak, 1)
     people = [district.ann, district.manager]
     statuses = tasks.map_index(2, i => record(people[i], "10000004", "Drill {i}").status())
     expect statuses == [204, 204]

@@ -5,7 +5,7 @@ import server/scenarios
 import server/test_db
 import ./main
 import ./numbering { Tag }
-import ./scenes { listed, order, refusal_of, with_district, with_server }
+import ./scenes { elm, listed, oak, order, refusal_of, with_district, with_server }
 
 with scenarios
 with Keys, KeyChecks = FakeKeys.with_keys([("DATABASE_URL", "".bytes)])
@@ -16,7 +16,7 @@ fn is_refused_by(rule: Str, statement: sql.Statement) -> Bool {
 
 test "the database itself refuses whatever could issue a number again" {
   with_district(district => {
-    _ = order(district.ann, district.oak, 2)
+    _ = order(district.ann, oak, 2)
     expect is_refused_by(
       "tag_pkey",
       "insert into tag (number, batch_id) select '10000004', id from batch",
@@ -40,7 +40,7 @@ test "the database itself refuses whatever could issue a number again" {
 
 test "a number that isn't a tag can't be stored" {
   with_district(district => {
-    _ = order(district.ann, district.oak, 2)
+    _ = order(district.ann, oak, 2)
 
     // The first two fail the check, and the rest aren't eight digits that start with 1 to 9.
     for number in [
@@ -67,9 +67,9 @@ test "the database's check agrees with the program's" {
 
 test "nothing can change which school ordered a tag" {
   with_district(district => {
-    _ = order(district.ann, district.oak, 1)
-    elms = order(district.bo, district.elm, 1).int_at("id")
-    expect is_refused_by("batch_never_changes", "update batch set school_id = {district.elm}")
+    _ = order(district.ann, oak, 1)
+    elms = order(district.eve, elm, 1).int_at("id")
+    expect is_refused_by("batch_never_changes", "update batch set school_id = {elm}")
     expect is_refused_by("tag_never_changes", "update tag set batch_id = {elms}")
     expect is_refused_by("tag_batch_id_fkey", "delete from batch")
     expect is_refused_by(
@@ -77,10 +77,10 @@ test "nothing can change which school ordered a tag" {
       """
         with gone as (delete from batch returning *)
         insert into batch (id, school_id, ordered_by, count, first_tag, last_tag)
-        select id, {district.elm}, ordered_by, count, first_tag, last_tag from gone
+        select id, {elm}, ordered_by, count, first_tag, last_tag from gone
         """,
     )
-    expect district.bo.get("/lookup?tag=10000004").text_at("school.name") == "Oak"
+    expect district.eve.get("/lookup?tag=10000004").text_at("school.name") == "Oak High"
   })
 }
 
@@ -112,7 +112,7 @@ test "a batch's count, first tag and last tag have to be those of its stored tag
       "tag_is_inside_its_batch",
       "insert into tag (number, batch_id) select {d}, id from batch",
     )
-    expect order(district.ann, district.oak, 1).status() == 201
+    expect order(district.ann, oak, 1).status() == 201
   })
 }
 
@@ -124,7 +124,7 @@ test "a tag can only be stored once the counter has passed it" {
     expect is_refused_by("batch_is_below_counter", batch)
     expect refusal_of("update tag_counter set next_serial = 1000002") is none
     expect refusal_of(batch) is none
-    expect order(district.ann, district.oak, 1).text_at("first_tag") == "10000020"
+    expect order(district.ann, oak, 1).text_at("first_tag") == "10000020"
   })
 }
 
@@ -140,10 +140,10 @@ test "the counter can't be deleted, and so can't be started again" {
 
 test "an asset starts at the school that ordered its tag, and is never deleted" {
   with_district(district => {
-    _ = order(district.ann, district.oak, 1)
+    _ = order(district.ann, oak, 1)
     expect is_refused_by(
       "asset_starts_where_ordered",
-      "insert into asset (number, school_id, description) values ('10000004', {district.elm}, 'Saw')",
+      "insert into asset (number, school_id, description) values ('10000004', {elm}, 'Saw')",
     )
     expect scenes.record(district.ann, "10000004", "Drill").status() == 204
     expect is_refused_by("asset_is_never_deleted", "delete from asset")
@@ -152,7 +152,7 @@ test "an asset starts at the school that ordered its tag, and is never deleted" 
 
 test "a removed asset can't keep its serial number or its location" {
   with_district(district => {
-    _ = order(district.ann, district.oak, 1)
+    _ = order(district.ann, oak, 1)
     _ = scenes.record(district.ann, "10000004", "Drill")
     forgeries: List<sql.Statement> = [
       "update asset set description = null, serial_number = 'SN1'",
@@ -166,12 +166,12 @@ test "a removed asset can't keep its serial number or its location" {
 // transfer 1.
 fn with_pending_transfer(scene: fn(scenes.District)) {
   with_district(district => {
-    _ = order(district.ann, district.oak, 4)
+    _ = order(district.ann, oak, 4)
     for tag in ["10000004", "10000012", "10000020"] {
       _ = scenes.record(district.ann, tag, "Drill")
     }
 
-    _ = scenes.send_tags(district.ann, district.oak, district.elm, ["10000004", "10000012"])
+    _ = scenes.send_tags(district.ann, oak, elm, ["10000004", "10000012"])
     scene(district)
   })
 }
@@ -212,7 +212,7 @@ test "an asset only changes school as its transfer is accepted, with all of that
     expect is_refused_by("transfer_is_whole", forged_close("accepted", 2, [a]))
     expect is_refused_by("transfer_is_whole", forged_close("canceled", 1, []))
     expect refusal_of(forged_close("accepted", 2, [a, b])) is none
-    expect listed(district.bo.get("/schools/2/assets"), "tag") == [a, b]
+    expect listed(district.eve.get("/schools/2/assets"), "tag") == [a, b]
   })
 }
 
@@ -246,7 +246,7 @@ test "a transfer can't be redirected or deleted, and never changes once it's clo
     pine = scenes.add_school(district.manager, "Pine")
     expect is_refused_by("transfer_closes_once", "update transfer set to_school_id = {pine}")
     expect is_refused_by("transfer_closes_once", "update transfer set tags = tags[1:1]")
-    expect scenes.cancel(district.bo, 1).status() == 200
+    expect scenes.cancel(district.eve, 1).status() == 200
     expect is_refused_by("transfer_closes_once", "update transfer set status = 'accepted'")
     expect is_refused_by("transfer_is_never_deleted", "delete from transfer")
   })

@@ -1,24 +1,16 @@
 // Whether an invitation lets its owner in, when its mail has to wait for the relay.
 import keys { FakeKeys }
 import server/scenarios { Checkpoint, TestClient, checkpoint, kill, set_peer, start, wait }
-import ./scenes { choose_password, forgot, invite, log_in, mailed_code, mailed_codes, password }
+import ./scenes {
+  choose_password, elm, forgot, invite, log_in, mailed_code, mailed_codes, oak, password,
+  with_schools,
+}
 
 with scenarios
 with Keys, KeyChecks = FakeKeys.with_keys([("DATABASE_URL", "".bytes)])
 
-const oak = 1
-const elm = 2
-
 const cy: Str = "cy@oak.example"
 const di: Str = "di@oak.example"
-
-fn with_schools(scene: fn(TestClient)) {
-  scenes.with_server(() => {
-    manager = scenes.manager()
-    for name in ["Oak High", "Elm Middle"] { _ = scenes.add_school(manager, name) }
-    scene(manager)
-  })
-}
 
 fn disable_and_enable(manager: TestClient, id: Str) {
   expect scenes.disable(manager, id).status() == 204

@@ -1,6 +1,6 @@
 import keys { FakeKeys }
 import server/scenarios { TestClient, anonymous }
-import ./scenes { District, listed, order, record, with_district }
+import ./scenes { District, elm, listed, oak, order, record, with_district }
 
 with scenarios
 with Keys, KeyChecks = FakeKeys.with_keys([("DATABASE_URL", "".bytes)])
@@ -13,22 +13,22 @@ fn suggested(client: TestClient, typed: Str) -> List<Text> {
 
 test "anyone who is signed in finds an asset, at any school" {
   with_district(district => {
-    _ = order(district.ann, district.oak, 2)
+    _ = order(district.ann, oak, 2)
     _ = district.ann.put("/assets/10000012", `{"description": "Laptop", "location": "Room 12"}`)
 
-    found = district.bo.get("/lookup?tag=%2010000012%20")
+    found = district.eve.get("/lookup?tag=%2010000012%20")
     expect found.text_at("outcome") == "found" and found.text_at("tag") == "10000012"
-    expect found.text_at("school.name") == "Oak"
+    expect found.text_at("school.name") == "Oak High"
     expect found.json_at("asset")
       == `{"description":"Laptop","serial_number":null,"location":"Room 12"}`
-    expect district.bo.get("/lookup?tag=10000004").json_at("asset") == "null"
+    expect district.eve.get("/lookup?tag=10000004").json_at("asset") == "null"
     expect anonymous().get("/lookup?tag=10000012").status() == 401
   })
 }
 
 test "a tag that passes the check but wasn't issued gets no suggestions" {
   with_district(district => {
-    _ = order(district.ann, district.oak, 1)
+    _ = order(district.ann, oak, 1)
     for typed in ["10000012", "00000000"] {
       expect district.ann.get("/lookup?tag={typed}").body == `{"outcome":"not_issued"}`
     }
@@ -37,7 +37,7 @@ test "a tag that passes the check but wasn't issued gets no suggestions" {
 
 test "any kind of space around a tag is ignored" {
   with_district(district => {
-    _ = order(district.ann, district.oak, 1)
+    _ = order(district.ann, oak, 1)
     for space in ["\t", "\r\n", "\u{a0}", "\u{202f}", "\u{3000}"] {
       around = space.percent_encode()
       expect district.ann.get("/lookup?tag={around}10000004{around}").contains(`"outcome":"found"`)
@@ -58,32 +58,32 @@ test "anything but eight digits is refused" {
 test "a tag is only suggested once it has been issued, and comes with its asset" {
   with_district(district => {
     expect suggested(district.ann, "10000014") == []
-    _ = order(district.ann, district.oak, 1)
+    _ = order(district.ann, oak, 1)
     expect suggested(district.ann, "10000014") == ["10000004"]
-    _ = order(district.bo, district.elm, 1)
+    _ = order(district.eve, elm, 1)
     expect suggested(district.ann, "10000014") == ["10000004", "10000012"]
     expect suggested(district.ann, "01000012") == ["10000012"]
 
-    _ = record(district.bo, "10000012", "Projector")
+    _ = record(district.eve, "10000012", "Projector")
     reply = district.ann.get("/lookup?tag=10000014")
     expect reply.text_at("suggestions.1.asset.description") == "Projector"
-    expect reply.text_at("suggestions.1.school.name") == "Elm"
+    expect reply.text_at("suggestions.1.school.name") == "Elm Middle"
   })
 }
 
 test "a school lists its tags that have an asset, in number order, each like a suggestion" {
   with_district(district => {
-    (ann, path) = (district.ann, "/schools/{district.oak}/assets")
-    _ = order(ann, district.oak, 3)
-    _ = order(district.bo, district.elm, 1)
+    (ann, path) = (district.ann, "/schools/{oak}/assets")
+    _ = order(ann, oak, 3)
+    _ = order(district.eve, elm, 1)
     expect listed(ann.get(path), "tag") == []
     _ = record(ann, "10000020", "Projector")
     _ = ann.put("/assets/10000012", `{"description": "Laptop", "location": "Room 12"}`)
-    _ = record(district.bo, "10000036", "Drill")
+    _ = record(district.eve, "10000036", "Drill")
 
     expect ann.get(path).json_at("items") == ann.get("/lookup?tag=10000021").json_at("suggestions")
     expect listed(district.manager.get(path), "tag") == ["10000012", "10000020"]
-    expect district.bo.get(path).status() == 404
+    expect district.eve.get(path).status() == 404
     expect district.manager.get("/schools/99/assets").status() == 404
 
     first = ann.get("{path}?limit=1")
@@ -103,12 +103,12 @@ fn differ_by_one_slip(a: Str, b: Str) -> Bool {
 
 test "the suggestions are exactly the printed labels that are one slip away" {
   with_district(district => {
-    id = order(district.ann, district.oak, 300).int_at("id")
+    id = order(district.ann, oak, 300).int_at("id")
     labels = district.ann.get("/batches/{id}/sheet").body.lines()[1..].map(line => copy line[..8])
     for number in 10_000_000..10_003_300 by 37 {
       typed = "{number}"
       if Tag.read(typed) is none {
-        expect suggested(district.bo, typed)
+        expect suggested(district.eve, typed)
           == labels.filter(label => differ_by_one_slip(label, typed))
       }
     }
@@ -117,7 +117,11 @@ test "the suggestions are exactly the printed labels that are one slip away" {
 
 // ## The server against a plain list
 
-type Place = oak | elm
+table Place | id: Int | title: Str {
+  oak       | 1       | "Oak High"
+  elm       | 2       | "Elm Middle"
+}
+
 type Few = Int where 0 <= it <= 5
 
 // Cy starts at Oak, and does everything but the manager's orders.
@@ -126,19 +130,14 @@ type Actions = List<Action> where it.size <= 12
 
 data Label { tag: Text, school: Place, description: Text? }
 
-fn Label.as_json(self, district: District) -> Text {
-  name = if @school is :oak { "Oak" } else { "Elm" }
-  school = json.object().put("id", school_id(district, @school)).put("name", name).finish()
+fn Label.as_json(self) -> Text {
+  school = json.object().put("id", @school.id).put("name", @school.title).finish()
   asset = match @description {
     some(text) => "\{\"description\":\"{text}\",\"serial_number\":null,\"location\":null}"
     none => "null"
   }
 
   "\"tag\":\"{@tag}\",\"school\":{school},\"asset\":{asset}"
-}
-
-fn school_id(district: District, place: Place) -> Int {
-  if place is :oak { district.oak } else { district.elm }
 }
 
 fn nth_tag(n: Int) -> Text { "{Tag.of_serial(1_000_000 + n)}" }
@@ -153,16 +152,16 @@ fn issue(edit labels: List<Label>, school: Place, count: Int) {
 fn check_against_list(actions: [Action]) {
   with_district(district => {
     manager = district.manager
-    cy = scenes.join(manager, "cy@oak.example", district.oak)
+    cy = scenes.join(manager, "cy@oak.example", oak)
     var labels = List<Label>(), cys_school = Place.oak
     for step, action in actions {
       match action {
         :order_as_manager(place, more) => {
-          expect order(manager, school_id(district, place), 1 + more).status() == 201
+          expect order(manager, place.id, 1 + more).status() == 201
           issue(edit labels, place, 1 + more)
         }
         :order_as_cy(place) => {
-          status = order(cy.client, school_id(district, place), 1).status()
+          status = order(cy.client, place.id, 1).status()
           expect status == if place == cys_school { 201 } else { 404 }
           if place == cys_school { issue(edit labels, place, 1) }
         }
@@ -173,7 +172,7 @@ fn check_against_list(actions: [Action]) {
           if is_allowed { labels[n].description = "Drill {step}" }
         }
         :move_cy(place) => {
-          expect scenes.move_to(manager, cy.id, school_id(district, place)).status() == 204
+          expect scenes.move_to(manager, cy.id, place.id).status() == 204
           cys_school = place
         }
       }
@@ -181,14 +180,14 @@ fn check_against_list(actions: [Action]) {
 
     for n in 0..=labels.size {
       expect cy.client.get("/lookup?tag={nth_tag(n)}").body == match labels.get(n) {
-        some(label) => "\{\"outcome\":\"found\",{label.as_json(district)}}"
+        some(label) => "\{\"outcome\":\"found\",{label.as_json()}}"
         none => `{"outcome":"not_issued"}`
       }
     }
 
     for typed in ["10000002", "10000014", "10000040", "10000050", "01000020"] {
       near = labels.filter(label => differ_by_one_slip(label.tag, typed))
-      suggestions = near.map(label => "\{{label.as_json(district)}}").join(",")
+      suggestions = near.map(label => "\{{label.as_json()}}").join(",")
       expect cy.client.get("/lookup?tag={typed}").body
         == "\{\"outcome\":\"mistyped\",\"suggestions\":[{suggestions}]}"
     }

@@ -102,18 +102,6 @@ pub fn forgot(email: Str) -> Reply {
   anonymous().post("/forgot", json.object().put("email", email).finish())
 }
 
-// Ann works at Oak, and Bo at Elm.
-pub data District { manager: TestClient, oak: Int, elm: Int, ann: TestClient, bo: TestClient }
-
-pub fn with_district(scene: fn(District)) {
-  with_server(() => {
-    office = manager()
-    (oak, elm) = (add_school(office, "Oak"), add_school(office, "Elm"))
-    (ann, bo) = (join(office, "ann@oak.example", oak), join(office, "bo@elm.example", elm))
-    scene(District { manager: office, oak, elm, ann: ann.client, bo: bo.client })
-  })
-}
-
 pub fn order(by: TestClient, school_id: Int, count: Int) -> Reply {
   by.post("/batches", json.object().put("school_id", school_id).put("count", count).finish())
 }
@@ -144,4 +132,28 @@ pub fn refusal_of(statement: sql.Statement) -> Text? {
   }
 
   none
+}
+
+// ## Scenes, each of which builds on the last
+
+pub const oak = 1
+pub const elm = 2
+
+// Gives the scene the manager.
+pub fn with_schools(scene: fn(TestClient)) {
+  with_server(() => {
+    office = manager()
+    expect ["Oak High", "Elm Middle"].map(name => add_school(office, name)) == [oak, elm]
+    scene(office)
+  })
+}
+
+// Ann works at Oak, and Eve at Elm.
+pub data District { manager: TestClient, ann: TestClient, eve: TestClient }
+
+pub fn with_district(scene: fn(District)) {
+  with_schools(office => {
+    (ann, eve) = (join(office, "ann@oak.example", oak), join(office, "eve@elm.example", elm))
+    scene(District { manager: office, ann: ann.client, eve: eve.client })
+  })
 }

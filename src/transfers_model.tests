@@ -2,14 +2,14 @@
 import json
 import keys { FakeKeys }
 import server/scenarios { TestClient }
-import ./scenes { accept, cancel, listed, order, record, remove, send_tags }
+import ./scenes { accept, cancel, elm, listed, oak, order, record, remove, send_tags }
 
 with scenarios
 with Keys, KeyChecks = FakeKeys.with_keys([("DATABASE_URL", "".bytes)])
 
 table Place | id: Int | title: Str {
-  oak       | 1       | "Oak"
-  elm       | 2       | "Elm"
+  oak       | 1       | "Oak High"
+  elm       | 2       | "Elm Middle"
   pine      | 3       | "Pine"
 }
 
@@ -203,9 +203,9 @@ test "after any transfers, lookups, lists and sheets agree with a plain model" (
   scenes.with_district(district => {
     manager = district.manager
     pat = scenes.join(manager, "pat@pine.example", scenes.add_school(manager, "Pine")).client
-    clients = Clients { manager, technicians: [district.ann, district.bo, pat] }
-    _ = order(manager, district.oak, 3)
-    _ = order(manager, district.elm, 1)
+    clients = Clients { manager, technicians: [district.ann, district.eve, pat] }
+    _ = order(manager, oak, 3)
+    _ = order(manager, elm, 1)
     items = Label.all.map(label => {
       if label is not :c { _ = record(manager, label.tag, "Drill") }
       Item {
