@@ -2,63 +2,20 @@ import keys { FakeKeys }
 import tasks
 import server/scenarios { Reply, TestClient, anonymous, kill, start }
 import server/test_db
-import ./scenes { accept, cancel, listed, order, record, remove, send_tags }
+import ./scenes {
+  District, accept, asset_under, cancel, drill, elm, inventory, is_in_transfer, laptop, laptop_in,
+  listed, looked_up, oak, oaks_unused, order, projector, put_laptop_in, record, remove, send_tags,
+  tablet, with_equipment,
+}
 
 with scenarios
 with Keys, KeyChecks = FakeKeys.with_keys([("DATABASE_URL", "".bytes)])
 
-const oak = 1
-const elm = 2
-
-const projector: Str = "10000004"
-const laptop: Str = "10000012"
-const oaks_unused: Str = "10000020"
-const drill: Str = "10000036"
-
-// Ann works at Oak, and Eve at Elm. The drill is Elm's, and the rest are Oak's.
-data People { manager: TestClient, ann: TestClient, eve: TestClient }
-
-fn with_equipment(scene: fn(People)) {
-  scenes.with_server(() => {
-    manager = scenes.manager()
-    for name in ["Oak High", "Elm Middle"] { _ = scenes.add_school(manager, name) }
-    ann = scenes.join(manager, "ann@oak.example", oak).client
-    eve = scenes.join(manager, "eve@elm.example", elm).client
-    _ = order(ann, oak, 3)
-    _ = order(eve, elm, 2)
-    _ = record(ann, projector, "Projector")
-    _ = ann.put(
-      "/assets/{laptop}",
-      `{"description": "Laptop", "serial_number": "SN1", "location": "Room 12"}`,
-    )
-    _ = record(eve, drill, "Drill")
-    scene(People { manager, ann, eve })
-  })
-}
-
 fn saved_rows() -> List<List<Text?>> { test_db.rows("select * from asset order by number") }
 
-fn inventory(by: TestClient, school: Int) -> List<Text> {
-  listed(by.get("/schools/{school}/assets"), "tag")
-}
-
-// The school that a lookup names, and its asset as JSON.
-fn looked_up(by: TestClient, tag: Str) -> (Text, Text) {
-  found = by.get("/lookup?tag={tag}")
-  expect found.text_at("outcome") == "found"
-  (found.text_at("school.name"), found.json_at("asset"))
-}
-
-const tablet: Str = `{"description":"Tablet","serial_number":null,"location":null}`
-
-// Takes the location as JSON.
-fn laptop_in(location: Str) -> Text {
-  `{"description":"Laptop","serial_number":"SN1","location":` + "{location}}"
-}
-
 test "only the holding school or the manager removes an asset, and a refusal changes nothing" {
-  with_equipment(people => {
-    People { manager, ann, eve } = people
+  with_equipment(district => {
+    District { manager, ann, eve } = district
     before = saved_rows()
     (in_use, unused) = (remove(eve, laptop), remove(eve, oaks_unused))
     expect in_use.status() == 404 and unused.status() == 404 and in_use.body == unused.body
@@ -73,8 +30,8 @@ test "only the holding school or the manager removes an asset, and a refusal cha
 }
 
 test "a removed asset is in no lookup or list, and removing from an unused label changes nothing" {
-  with_equipment(people => {
-    People { ann, eve, .. } = people
+  with_equipment(district => {
+    District { ann, eve, .. } = district
     others = [projector, drill].map(tag => looked_up(ann, tag))
     expect remove(ann, laptop).status() == 204
     expect looked_up(ann, laptop) == ("Oak High", "null")
@@ -94,8 +51,8 @@ test "a removed asset is in no lookup or list, and removing from an unused label
 }
 
 test "the tag is then an unused label, which is printed, can't be sent, and takes a new asset" {
-  with_equipment(people => {
-    ann = people.ann
+  with_equipment(district => {
+    ann = district.ann
     _ = remove(ann, laptop)
     expect ann.get("/batches/1/sheet").body
       == "tag,school\r\n10000004,Oak High\r\n10000012,Oak High\r\n10000020,Oak High\r\n"
@@ -113,8 +70,8 @@ test "the tag is then an unused label, which is printed, can't be sent, and take
 }
 
 test "the manager removes any school's asset, and it's still gone after a restart" {
-  with_equipment(people => {
-    People { manager, ann, eve } = people
+  with_equipment(district => {
+    District { manager, ann, eve } = district
     oaks = ann.get("/schools/{oak}/assets").body
     expect remove(manager, drill).status() == 204
     expect inventory(eve, elm) == []
@@ -146,8 +103,8 @@ test "a page's `next` still works once the last asset on that page is removed" {
 
 test "removing an asset doesn't change how many tags anyone may order" {
   set_time_limit(2m)
-  with_equipment(people => {
-    ann = people.ann
+  with_equipment(district => {
+    ann = district.ann
     for _ in 0..19 { _ = order(ann, oak, 1_000) }
     expect remove(ann, laptop).status() == 204
 
@@ -159,8 +116,8 @@ test "removing an asset doesn't change how many tags anyone may order" {
 // ## Tags that move
 
 test "a tag that has moved stays with its new school when its asset is removed" {
-  with_equipment(people => {
-    People { manager, ann, eve } = people
+  with_equipment(district => {
+    District { manager, ann, eve } = district
     _ = accept(eve, send_tags(ann, oak, elm, [laptop]).int_at("id"))
     expect remove(ann, laptop).status() == 404
     expect remove(eve, laptop).status() == 204
@@ -177,13 +134,9 @@ test "a tag that has moved stays with its new school when its asset is removed" 
   })
 }
 
-fn is_in_transfer(reply: Reply) -> Bool {
-  reply.status() == 409 and reply.text_at("code") == "in_transfer"
-}
-
 test "while its tag is in a pending transfer, an asset can't be removed or swapped for another" {
-  with_equipment(people => {
-    People { manager, ann, eve } = people
+  with_equipment(district => {
+    District { manager, ann, eve } = district
     _ = send_tags(ann, oak, elm, [laptop])
     (before, path) = (saved_rows(), "/assets/{laptop}")
     for by in [ann, manager] {
@@ -204,20 +157,20 @@ test "while its tag is in a pending transfer, an asset can't be removed or swapp
     expect record(anonymous(), laptop, "Saw").status() == 401
     expect record(ann, laptop, "").status() == 400
     expect saved_rows() == before
-    expect looked_up(eve, laptop) == ("Oak High", laptop_in(`"Room 12"`))
+    expect looked_up(eve, laptop) == ("Oak High", laptop_in("Room 12"))
 
-    expect ann.put(path, laptop_in(`"Loading dock"`)).status() == 204
-    expect looked_up(eve, laptop) == ("Oak High", laptop_in(`"Loading dock"`))
+    expect put_laptop_in(ann, "Loading dock").status() == 204
+    expect looked_up(eve, laptop) == ("Oak High", laptop_in("Loading dock"))
     expect remove(ann, projector).status() == 204
     expect accept(eve, 1).status() == 200
-    expect looked_up(eve, laptop) == ("Elm Middle", laptop_in("null"))
+    expect looked_up(eve, laptop) == ("Elm Middle", laptop_in(none))
     expect remove(eve, laptop).status() == 204
   })
 }
 
 test "to correct an asset, the sender cancels its transfer, records it and sends it again" {
-  with_equipment(people => {
-    People { ann, eve, .. } = people
+  with_equipment(district => {
+    District { ann, eve, .. } = district
     _ = cancel(ann, send_tags(ann, oak, elm, [laptop]).int_at("id"))
     expect record(ann, laptop, "Tablet").status() == 204
     expect accept(eve, send_tags(ann, oak, elm, [laptop]).int_at("id")).status() == 200
@@ -229,23 +182,23 @@ test "to correct an asset, the sender cancels its transfer, records it and sends
 
 test "an asset that's removed as another is recorded leaves nothing, or just the new one" {
   set_time_limit(5m)
-  with_equipment(people => {
+  with_equipment(district => {
     statuses = simulate(only: [], () => {
       tasks.all(
-        () => remove(people.ann, laptop).status(),
-        () => record(people.manager, laptop, "Tablet").status(),
+        () => remove(district.ann, laptop).status(),
+        () => record(district.manager, laptop, "Tablet").status(),
       )
     })
 
     expect statuses == (204, 204)
-    expect ["null", tablet].has(looked_up(people.ann, laptop).1)
+    expect ["null", tablet].has(asset_under(district.ann, laptop))
   })
 }
 
 test "of a removal and a transfer of the same asset at once, one is refused" {
   set_time_limit(5m)
-  with_equipment(people => {
-    People { manager, ann, eve } = people
+  with_equipment(district => {
+    District { manager, ann, eve } = district
     _ = cancel(ann, send_tags(ann, oak, elm, [laptop]).int_at("id"))
     expect record(ann, laptop, "Tablet").status() == 204
     (removed, sent) = simulate(only: [], () => {
@@ -266,41 +219,41 @@ test "of a removal and a transfer of the same asset at once, one is refused" {
 
 test "an asset that's swapped as its tag is sent is either swapped first or kept" {
   set_time_limit(5m)
-  with_equipment(people => {
-    People { manager, ann, eve } = people
+  with_equipment(district => {
+    District { manager, ann, eve } = district
     (recorded, as_sent) = simulate(only: [], () => {
       tasks.all(
         () => record(manager, laptop, "Tablet"),
         () => {
           expect send_tags(ann, oak, elm, [laptop]).status() == 201
-          looked_up(eve, laptop).1
+          asset_under(eve, laptop)
         },
       )
     })
 
     expect recorded.status() == 204 or is_in_transfer(recorded)
-    expect as_sent == if recorded.status() == 204 { copy tablet } else { laptop_in(`"Room 12"`) }
-    expect looked_up(eve, laptop).1 == as_sent
+    expect as_sent == if recorded.status() == 204 { copy tablet } else { laptop_in("Room 12") }
+    expect asset_under(eve, laptop) == as_sent
   })
 }
 
 test "as a transfer is accepted, the sender can't remove its asset, before or after" {
   set_time_limit(5m)
-  with_equipment(people => {
-    _ = send_tags(people.ann, oak, elm, [projector, laptop])
+  with_equipment(district => {
+    _ = send_tags(district.ann, oak, elm, [projector, laptop])
     statuses = simulate(only: [], () => {
-      tasks.all(() => remove(people.ann, laptop).status(), () => accept(people.eve, 1).status())
+      tasks.all(() => remove(district.ann, laptop).status(), () => accept(district.eve, 1).status())
     })
 
     expect statuses is (409 | 404, 200)
-    expect looked_up(people.eve, laptop) == ("Elm Middle", laptop_in("null"))
+    expect looked_up(district.eve, laptop) == ("Elm Middle", laptop_in(none))
   })
 }
 
 test "whatever fails, an asset is whole or gone, and it's gone if the reply said so" {
   set_time_limit(5m)
-  with_equipment(people => {
-    ann = people.ann
+  with_equipment(district => {
+    ann = district.ann
     before = looked_up(ann, laptop)
     reply = simulate(() => remove(ann, laptop))
     after = looked_up(ann, laptop)

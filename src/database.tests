@@ -5,7 +5,9 @@ import server/scenarios
 import server/test_db
 import ./main
 import ./numbering { Tag }
-import ./scenes { elm, listed, oak, order, refusal_of, with_district, with_server }
+import ./scenes {
+  elm, holder_of, inventory, listed, oak, order, refusal_of, with_district, with_server,
+}
 
 with scenarios
 with Keys, KeyChecks = FakeKeys.with_keys([("DATABASE_URL", "".bytes)])
@@ -80,7 +82,7 @@ test "nothing can change which school ordered a tag" {
         select id, {elm}, ordered_by, count, first_tag, last_tag from gone
         """,
     )
-    expect district.eve.get("/lookup?tag=10000004").text_at("school.name") == "Oak High"
+    expect holder_of(district.eve, "10000004") == "Oak High"
   })
 }
 
@@ -212,7 +214,7 @@ test "an asset only changes school as its transfer is accepted, with all of that
     expect is_refused_by("transfer_is_whole", forged_close("accepted", 2, [a]))
     expect is_refused_by("transfer_is_whole", forged_close("canceled", 1, []))
     expect refusal_of(forged_close("accepted", 2, [a, b])) is none
-    expect listed(district.eve.get("/schools/2/assets"), "tag") == [a, b]
+    expect inventory(district.eve, 2) == [a, b]
   })
 }
 
@@ -300,19 +302,19 @@ test "in a database from before transfers, each school holds what it ordered, an
     inserts: [rows_before_transfers],
     () => {
       manager = scenes.manager()
-      expect manager.get("/lookup?tag=10000004").text_at("school.name") == "Elm"
+      expect holder_of(manager, "10000004") == "Elm"
       laptop = manager.get("/lookup?tag=10000012")
       expect laptop.text_at("school.name") == "Elm"
       expect laptop.json_at("asset")
         == `{"description":"Laptop","serial_number":"SN1","location":"Room 12"}`
       expect manager.get("/batches/1/sheet").body
         == "tag,school\r\n10000004,Elm\r\n10000012,Elm\r\n"
-      expect listed(manager.get("/schools/1/assets"), "tag") == ["10000020"]
-      expect listed(manager.get("/schools/2/assets"), "tag") == ["10000012"]
+      expect inventory(manager, 1) == ["10000020"]
+      expect inventory(manager, 2) == ["10000012"]
 
       sent = scenes.send_tags(manager, 2, 1, ["10000012"])
       expect scenes.accept(manager, sent.int_at("id")).status() == 200
-      expect listed(manager.get("/schools/1/assets"), "tag") == ["10000012", "10000020"]
+      expect inventory(manager, 1) == ["10000012", "10000020"]
     },
   )
 }
@@ -349,9 +351,9 @@ test "in a database from before removals, an asset can be removed, and its tag k
     () => {
       manager = scenes.manager()
       for (school, tag) in [(1, "10000004"), (2, "10000012")] {
-        expect listed(manager.get("/schools/{school}/assets"), "tag") == [tag]
+        expect inventory(manager, school) == [tag]
         expect scenes.remove(manager, tag).status() == 204
-        expect listed(manager.get("/schools/{school}/assets"), "tag") == []
+        expect inventory(manager, school) == []
         found = manager.get("/lookup?tag={tag}")
         expect found.int_at("school.id") == school and found.json_at("asset") == "null"
       }
@@ -388,7 +390,7 @@ test "a transfer that's pending at an upgrade keeps its assets, and can be close
       eve = scenes.join(manager, "eve@elm.example", 2).client
       expect scenes.remove(ann, projector).status() == 204
       for refused in [scenes.record(ann, projector, "Projector"), scenes.remove(ann, laptop)] {
-        expect refused.status() == 409 and refused.text_at("code") == "in_transfer"
+        expect scenes.is_in_transfer(refused)
       }
 
       (closed, holder, school) = if each(true, false) {
@@ -402,7 +404,7 @@ test "a transfer that's pending at an upgrade keeps its assets, and can be close
         expect eve.get("/lookup?tag={tag}").int_at("school.id") == school
       }
 
-      expect listed(holder.get("/schools/{school}/assets"), "tag") == [laptop]
+      expect inventory(holder, school) == [laptop]
       expect scenes.record(holder, projector, "Projector").status() == 204
     },
   )

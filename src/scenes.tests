@@ -11,6 +11,8 @@ import server/test_db
 import ./database
 import ./main
 
+// ## Running the server
+
 pub const manager_email: Str = "office@district.example"
 pub const manager_password: Str = "the manager's password"
 pub const password: Str = "a technician's password"
@@ -46,6 +48,17 @@ pub fn refused_start(email: Str, typed: Str) -> Text {
   expect process.wait_for_exit(5s) == 2
   copy process.stderr().trim().lines().last() else ""
 }
+
+// Sends a statement that doesn't come from the server, and returns why it was refused, if it was.
+pub fn refusal_of(statement: sql.Statement) -> Text? {
+  with db.Pool = db.new_pool(), Db = test_db.of_scene() {
+    db.transaction(tx => tx.execute(statement)) catch e { return e.operator_message() }
+  }
+
+  none
+}
+
+// ## Schools and people
 
 pub fn log_in(email: Str, typed: Str) -> Reply {
   anonymous().post("/login", json.object().put("email", email).put("password", typed).finish())
@@ -102,6 +115,8 @@ pub fn forgot(email: Str) -> Reply {
   anonymous().post("/forgot", json.object().put("email", email).finish())
 }
 
+// ## Tags, assets and transfers
+
 pub fn order(by: TestClient, school_id: Int, count: Int) -> Reply {
   by.post("/batches", json.object().put("school_id", school_id).put("count", count).finish())
 }
@@ -120,19 +135,29 @@ pub fn send_tags(by: TestClient, from: Int, to: Int, tags: [Text]) -> Reply {
 pub fn accept(by: TestClient, id: Int) -> Reply { by.post("/transfers/{id}/accept", "") }
 pub fn cancel(by: TestClient, id: Int) -> Reply { by.post("/transfers/{id}/cancel", "") }
 
+pub fn is_in_transfer(reply: Reply) -> Bool {
+  reply.status() == 409 and reply.text_at("code") == "in_transfer"
+}
+
 // Returns one field of each item in a list's page.
 pub fn listed(page: Reply, field: Str) -> List<Text> {
   List.filled_by(page.int_at("items.size"), i => page.text_at("items.{i}.{field}"))
 }
 
-// Sends a statement that doesn't come from the server, and returns why it was refused, if it was.
-pub fn refusal_of(statement: sql.Statement) -> Text? {
-  with db.Pool = db.new_pool(), Db = test_db.of_scene() {
-    db.transaction(tx => tx.execute(statement)) catch e { return e.operator_message() }
-  }
-
-  none
+// Returns the tags on the first page of a school's assets.
+pub fn inventory(by: TestClient, school_id: Int) -> List<Text> {
+  listed(by.get("/schools/{school_id}/assets"), "tag")
 }
+
+// Returns the school that a lookup names, and its asset as JSON.
+pub fn looked_up(by: TestClient, tag: Str) -> (Text, Text) {
+  found = by.get("/lookup?tag={tag}")
+  expect found.text_at("outcome") == "found"
+  (found.text_at("school.name"), found.json_at("asset"))
+}
+
+pub fn holder_of(by: TestClient, tag: Str) -> Text { looked_up(by, tag).0 }
+pub fn asset_under(by: TestClient, tag: Str) -> Text { looked_up(by, tag).1 }
 
 // ## Scenes, each of which builds on the last
 
@@ -156,4 +181,44 @@ pub fn with_district(scene: fn(District)) {
     (ann, eve) = (join(office, "ann@oak.example", oak), join(office, "eve@elm.example", elm))
     scene(District { manager: office, ann: ann.client, eve: eve.client })
   })
+}
+
+// Oak's batch 1 has the first three. Elm's batch 2 has the drill, and an unused label.
+pub const projector: Str = "10000004"
+pub const laptop: Str = "10000012"
+pub const oaks_unused: Str = "10000020"
+pub const drill: Str = "10000036"
+
+pub fn with_equipment(scene: fn(District)) {
+  with_district(district => {
+    District { ann, eve, .. } = district
+    _ = order(ann, oak, 3)
+    _ = order(eve, elm, 2)
+    _ = record(ann, projector, "Projector")
+    _ = put_laptop_in(ann, "Room 12")
+    _ = record(eve, drill, "Drill")
+    scene(district)
+  })
+}
+
+// ## What a test may add to those scenes
+
+pub const pine = 3
+
+// Adds a third school, and returns Pat, who works there.
+pub fn add_pine(manager: TestClient) -> TestClient {
+  expect add_school(manager, "Pine Primary") == pine
+  join(manager, "pat@pine.example", pine).client
+}
+
+// These two are assets as a lookup shows them.
+pub const tablet: Str = `{"description":"Tablet","serial_number":null,"location":null}`
+
+pub fn laptop_in(room: Str?) -> Text {
+  location = room.map(name => json.quote(name)) else "null"
+  `{"description":"Laptop","serial_number":"SN1","location":` + "{location}}"
+}
+
+pub fn put_laptop_in(by: TestClient, room: Str) -> Reply {
+  by.put("/assets/{laptop}", laptop_in(room))
 }

@@ -1,54 +1,20 @@
 import keys { FakeKeys }
 import tasks
 import server/scenarios { Reply, TestClient, wait }
-import ./scenes { accept, cancel, listed, order, record, send_tags }
+import ./scenes {
+  District, accept, add_pine, asset_under, cancel, drill, elm, holder_of, inventory, laptop, listed,
+  oak, oaks_unused, order, pine, projector, put_laptop_in, record, send_tags, with_equipment,
+}
 
 with scenarios
 with Keys, KeyChecks = FakeKeys.with_keys([("DATABASE_URL", "".bytes)])
-
-const oak = 1
-const elm = 2
-const pine = 3
-
-const projector: Str = "10000004"
-const laptop: Str = "10000012"
-const oaks_unused: Str = "10000020"
-const drill: Str = "10000036"
-
-// Ann works at Oak, Eve at Elm and Pat at Pine. The drill is Elm's, and the rest are Oak's.
-data People { manager: TestClient, ann: TestClient, eve: TestClient, pat: TestClient }
-
-fn with_equipment(scene: fn(People)) {
-  scenes.with_server(() => {
-    manager = scenes.manager()
-    for name in ["Oak High", "Elm Middle", "Pine Primary"] { _ = scenes.add_school(manager, name) }
-    ann = scenes.join(manager, "ann@oak.example", oak).client
-    eve = scenes.join(manager, "eve@elm.example", elm).client
-    pat = scenes.join(manager, "pat@pine.example", pine).client
-    _ = order(ann, oak, 3)
-    _ = order(eve, elm, 2)
-    _ = record(ann, projector, "Projector")
-    _ = put_laptop_in(ann, "Room 12")
-    _ = record(eve, drill, "Drill")
-    scene(People { manager, ann, eve, pat })
-  })
-}
-
-fn put_laptop_in(by: TestClient, room: Str) -> Reply {
-  asset = json.object().put("description", "Laptop").put("serial_number", "SN1")
-  by.put("/assets/{laptop}", asset.put("location", room).finish())
-}
-
-fn holder_of(by: TestClient, tag: Str) -> Text {
-  by.get("/lookup?tag={tag}").text_at("school.name")
-}
 
 // The status, and the tag that the message begins with.
 fn refusal(reply: Reply) -> (Int, Text) { (reply.status(), copy reply.text_at("error").cut(':').0) }
 
 test "a transfer is refused for the first reason that applies, and nothing changes" {
-  with_equipment(people => {
-    People { manager, ann, eve, .. } = people
+  with_equipment(district => {
+    District { manager, ann, eve } = district
     expect refusal(send_tags(ann, oak, elm, [projector, "10000021"])) == (404, "10000021")
     expect refusal(send_tags(ann, oak, elm, [projector, drill])) == (404, drill)
     expect refusal(send_tags(ann, oak, elm, [oaks_unused, "10000057"])) == (404, "10000057")
@@ -76,20 +42,21 @@ test "a transfer is refused for the first reason that applies, and nothing chang
 }
 
 test "any string that isn't a tag is named as one that the sender doesn't hold" {
-  with_equipment(people => {
+  with_equipment(district => {
     for typed in ["1000000", "100000040", " {laptop}", "tag \"é\"", "00000000"] {
-      expect refusal(send_tags(people.ann, oak, elm, [projector, typed])) == (404, typed)
+      expect refusal(send_tags(district.ann, oak, elm, [projector, typed])) == (404, typed)
     }
 
     for typed in ["", "a\u{0}b", "9".repeat(60_000)] {
-      expect send_tags(people.ann, oak, elm, [projector, typed]).status() == 404
+      expect send_tags(district.ann, oak, elm, [projector, typed]).status() == 404
     }
   })
 }
 
 test "while a transfer is pending, the sender still holds its tags" {
-  with_equipment(people => {
-    People { manager, ann, eve, pat } = people
+  with_equipment(district => {
+    District { manager, ann, eve } = district
+    pat = add_pine(manager)
     sent = send_tags(ann, oak, elm, [laptop, projector])
     expect sent.status() == 201
     expect sent.body
@@ -108,7 +75,7 @@ test "while a transfer is pending, the sender still holds its tags" {
     expect put_laptop_in(ann, "The van").status() == 204
     expect refusal(send_tags(ann, oak, pine, [laptop])) == (409, laptop)
     expect refusal(send_tags(eve, elm, pine, [laptop])) == (404, laptop)
-    expect listed(ann.get("/schools/{oak}/assets"), "tag") == [projector, laptop]
+    expect inventory(ann, oak) == [projector, laptop]
     for party in [ann, eve, manager] {
       expect party.get("/transfers").json_at("items") == "[{sent.body}]"
     }
@@ -118,8 +85,8 @@ test "while a transfer is pending, the sender still holds its tags" {
 }
 
 test "a transfer that's sent again under its idempotency key is made once" {
-  with_equipment(people => {
-    ann = people.ann.with_header("idempotency-key", "first")
+  with_equipment(district => {
+    ann = district.ann.with_header("idempotency-key", "first")
     (first, again) = (send_tags(ann, oak, elm, [laptop]), send_tags(ann, oak, elm, [laptop]))
     expect again.status() == 201 and again.body == first.body
     expect send_tags(ann, oak, elm, [projector]).contains("key_reused")
@@ -128,8 +95,9 @@ test "a transfer that's sent again under its idempotency key is made once" {
 }
 
 test "only the receiver accepts a transfer, once, and then holds its tags" {
-  with_equipment(people => {
-    People { ann, eve, pat, .. } = people
+  with_equipment(district => {
+    District { ann, eve, .. } = district
+    pat = add_pine(district.manager)
     sent = send_tags(ann, oak, elm, [laptop, projector])
     id = sent.int_at("id")
     expect accept(ann, id).status() == 403
@@ -147,7 +115,7 @@ test "only the receiver accepts a transfer, once, and then holds its tags" {
     expect ann.get("/transfers").json_at("items") == "[{accepted.body}]"
 
     expect holder_of(pat, laptop) == "Elm Middle"
-    expect pat.get("/lookup?tag={laptop}").json_at("asset")
+    expect asset_under(pat, laptop)
       == `{"description":"Laptop","serial_number":"SN1","location":null}`
     near = pat.get("/lookup?tag=10000021")
     expect [0, 1].map(i => {
@@ -157,16 +125,17 @@ test "only the receiver accepts a transfer, once, and then holds its tags" {
 }
 
 test "the holder records, lists and sends on a tag, and the batch's sheet leaves it out" {
-  with_equipment(people => {
-    People { manager, ann, eve, .. } = people
+  with_equipment(district => {
+    District { manager, ann, eve } = district
+    _ = add_pine(manager)
     _ = accept(eve, send_tags(ann, oak, elm, [laptop, projector]).int_at("id"))
     expect put_laptop_in(ann, "Room 3").status() == 404
     expect put_laptop_in(eve, "Room 3").status() == 204
     expect put_laptop_in(manager, "Room 4").status() == 204
     expect refusal(send_tags(ann, oak, pine, [laptop])) == (404, laptop)
-    expect listed(eve.get("/schools/{elm}/assets"), "tag") == [projector, laptop, drill]
+    expect inventory(eve, elm) == [projector, laptop, drill]
     expect ann.get("/schools/{elm}/assets").status() == 404
-    expect listed(ann.get("/schools/{oak}/assets"), "tag") == []
+    expect inventory(ann, oak) == []
 
     for by in [ann, manager] {
       expect by.get("/batches/1/sheet").body == "tag,school\r\n10000020,Oak High\r\n"
@@ -182,8 +151,9 @@ test "the holder records, lists and sends on a tag, and the batch's sheet leaves
 }
 
 test "a canceled transfer moves nothing, and a tag can go back to the school that ordered it" {
-  with_equipment(people => {
-    People { manager, ann, eve, pat } = people
+  with_equipment(district => {
+    District { manager, ann, eve } = district
+    pat = add_pine(manager)
     _ = accept(eve, send_tags(ann, oak, elm, [laptop, projector]).int_at("id"))
     _ = put_laptop_in(eve, "Room 3")
 
@@ -208,8 +178,9 @@ test "a canceled transfer moves nothing, and a tag can go back to the school tha
 }
 
 test "a school's transfers, from it and to it, are listed newest first, a hundred at a time" {
-  with_equipment(people => {
-    People { ann, eve, .. } = people
+  with_equipment(district => {
+    District { ann, eve, .. } = district
+    _ = add_pine(district.manager)
     ids = List.filled_by(101, i => {
       sent = if i % 3 == 0 {
         send_tags(eve, elm, oak, [drill])
@@ -229,24 +200,26 @@ test "a school's transfers, from it and to it, are listed newest first, a hundre
 }
 
 test "a technician who's moved has only their new school's transfers, and not those they sent" {
-  with_equipment(people => {
-    cy = scenes.join(people.manager, "cy@oak.example", oak)
+  with_equipment(district => {
+    _ = add_pine(district.manager)
+    cy = scenes.join(district.manager, "cy@oak.example", oak)
     oaks = send_tags(cy.client, oak, elm, [laptop]).int_at("id")
-    pines = send_tags(people.eve, elm, pine, [drill]).int_at("id")
-    expect scenes.move_to(people.manager, cy.id, pine).status() == 204
+    pines = send_tags(district.eve, elm, pine, [drill]).int_at("id")
+    expect scenes.move_to(district.manager, cy.id, pine).status() == 204
 
     expect cancel(cy.client, oaks).status() == 404
     expect send_tags(cy.client, oak, elm, [projector]).status() == 404
     expect cy.client.get("/schools/{oak}/assets").status() == 404
     expect listed(cy.client.get("/transfers"), "tags.0") == [drill]
     expect accept(cy.client, pines).status() == 200
-    expect accept(people.eve, oaks).status() == 200
+    expect accept(district.eve, oaks).status() == 200
   })
 }
 
 test "an accepted transfer's sheet gives the receiver labels for the tags that it still holds" {
-  with_equipment(people => {
-    People { manager, ann, eve, pat } = people
+  with_equipment(district => {
+    District { manager, ann, eve } = district
+    pat = add_pine(manager)
     everyone = [manager, eve, ann, pat]
     canceled = cancel(ann, send_tags(ann, oak, elm, [laptop]).int_at("id")).int_at("id")
     id = send_tags(ann, oak, elm, [laptop, projector]).int_at("id")
@@ -281,25 +254,26 @@ fn holders(by: TestClient) -> List<Text> { [projector, laptop].map(tag => holder
 
 test "of two transfers that share a tag and are sent at once, one is made" {
   set_time_limit(5m)
-  with_equipment(people => {
+  with_equipment(district => {
+    _ = add_pine(district.manager)
     statuses = simulate(only: [], () => {
       tasks.all(
-        () => send_tags(people.ann, oak, elm, [projector, laptop]).status(),
-        () => send_tags(people.manager, oak, pine, [laptop]).status(),
+        () => send_tags(district.ann, oak, elm, [projector, laptop]).status(),
+        () => send_tags(district.manager, oak, pine, [laptop]).status(),
       )
     })
 
     expect statuses is (201, 409) | (409, 201)
-    expect listed(people.manager.get("/transfers"), "status") == ["pending"]
+    expect listed(district.manager.get("/transfers"), "status") == ["pending"]
   })
 }
 
 test "a transfer that's accepted and canceled at once is one or the other, for all of its tags" {
   set_time_limit(5m)
-  with_equipment(people => {
-    id = send_tags(people.ann, oak, elm, [projector, laptop]).int_at("id")
+  with_equipment(district => {
+    id = send_tags(district.ann, oak, elm, [projector, laptop]).int_at("id")
     statuses = simulate(only: [], () => {
-      tasks.all(() => accept(people.eve, id).status(), () => cancel(people.ann, id).status())
+      tasks.all(() => accept(district.eve, id).status(), () => cancel(district.ann, id).status())
     })
 
     expect statuses is (200, 409) | (409, 200)
@@ -309,53 +283,54 @@ test "a transfer that's accepted and canceled at once is one or the other, for a
       ("canceled", "Oak High")
     }
 
-    expect listed(people.ann.get("/transfers"), "status") == [status]
-    expect holders(people.ann) == [school, school]
+    expect listed(district.ann.get("/transfers"), "status") == [status]
+    expect holders(district.ann) == [school, school]
   })
 }
 
 test "the sender can't record a room, or send a tag elsewhere, just as it's accepted" {
   set_time_limit(5m)
-  with_equipment(people => {
-    id = send_tags(people.ann, oak, elm, [projector, laptop]).int_at("id")
+  with_equipment(district => {
+    _ = add_pine(district.manager)
+    id = send_tags(district.ann, oak, elm, [projector, laptop]).int_at("id")
     statuses = simulate(only: [], () => {
       tasks.all(
-        () => accept(people.eve, id).status(),
-        () => put_laptop_in(people.ann, "Room 13").status(),
-        () => send_tags(people.ann, oak, pine, [laptop]).status(),
+        () => accept(district.eve, id).status(),
+        () => put_laptop_in(district.ann, "Room 13").status(),
+        () => send_tags(district.ann, oak, pine, [laptop]).status(),
       )
     })
 
     expect statuses is (200, 204 | 404, 409 | 404)
-    expect holders(people.ann) == ["Elm Middle", "Elm Middle"]
-    expect people.eve.get("/lookup?tag={laptop}").json_at("asset.location") == "null"
+    expect holders(district.ann) == ["Elm Middle", "Elm Middle"]
+    expect district.eve.get("/lookup?tag={laptop}").json_at("asset.location") == "null"
   })
 }
 
 test "whatever fails, a transfer that's sent again is made once" {
   set_time_limit(5m)
-  with_equipment(people => {
-    ann = people.ann.with_header("idempotency-key", "first")
+  with_equipment(district => {
+    ann = district.ann.with_header("idempotency-key", "first")
     _ = simulate(() => send_tags(ann, oak, elm, [projector, laptop]))
     id = send_tags(ann, oak, elm, [projector, laptop]).int_at("id")
     expect listed(ann.get("/transfers"), "status") == ["pending"]
-    expect accept(people.eve, id).status() == 200
+    expect accept(district.eve, id).status() == 200
     expect holders(ann) == ["Elm Middle", "Elm Middle"]
   })
 }
 
 test "whatever fails as a transfer is accepted, all of its tags move or none does" {
   set_time_limit(5m)
-  with_equipment(people => {
-    id = send_tags(people.ann, oak, elm, [projector, laptop]).int_at("id")
-    reply = simulate(() => accept(people.eve, id))
+  with_equipment(district => {
+    id = send_tags(district.ann, oak, elm, [projector, laptop]).int_at("id")
+    reply = simulate(() => accept(district.eve, id))
 
     // Canceling settles it, even if the first request is still on its way.
-    was_accepted = cancel(people.ann, id).status() == 409
+    was_accepted = cancel(district.ann, id).status() == 409
     if reply.end is :status(200) { expect was_accepted }
     school = if was_accepted { "Elm Middle" } else { "Oak High" }
-    expect holders(people.ann) == [school, school]
-    expect people.ann.get("/lookup?tag={laptop}").json_at("asset.location")
+    expect holders(district.ann) == [school, school]
+    expect district.ann.get("/lookup?tag={laptop}").json_at("asset.location")
       == if was_accepted { "null" } else { `"Room 12"` }
   })
 }

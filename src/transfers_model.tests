@@ -2,7 +2,7 @@
 import json
 import keys { FakeKeys }
 import server/scenarios { TestClient }
-import ./scenes { accept, cancel, elm, listed, oak, order, record, remove, send_tags }
+import ./scenes { accept, cancel, elm, inventory, listed, oak, order, record, remove, send_tags }
 
 with scenarios
 with Keys, KeyChecks = FakeKeys.with_keys([("DATABASE_URL", "".bytes)])
@@ -10,7 +10,7 @@ with Keys, KeyChecks = FakeKeys.with_keys([("DATABASE_URL", "".bytes)])
 table Place | id: Int | title: Str {
   oak       | 1       | "Oak High"
   elm       | 2       | "Elm Middle"
-  pine      | 3       | "Pine"
+  pine      | 3       | "Pine Primary"
 }
 
 // Oak ordered a, b and c, and Elm d. All but c start with an asset.
@@ -178,8 +178,7 @@ fn compare(model: Model, clients: Clients) {
       model.items[Int(label)].holder == place and model.items[Int(label)].asset is not none
     })
 
-    expect listed(technician.get("/schools/{place.id}/assets"), "tag")
-      == held.map(label => copy label.tag)
+    expect inventory(technician, place.id) == held.map(label => copy label.tag)
     own = model.moves.filter(move => move.from == place or move.to == place).reversed()
     expect listed(technician.get("/transfers"), "status") == own.map(move => copy move.status)
   }
@@ -202,7 +201,7 @@ test "after any transfers, lookups, lists and sheets agree with a plain model" (
   set_time_limit(5m)
   scenes.with_district(district => {
     manager = district.manager
-    pat = scenes.join(manager, "pat@pine.example", scenes.add_school(manager, "Pine")).client
+    pat = scenes.add_pine(manager)
     clients = Clients { manager, technicians: [district.ann, district.eve, pat] }
     _ = order(manager, oak, 3)
     _ = order(manager, elm, 1)
