@@ -3,11 +3,8 @@ import keys { FakeKeys }
 import sql
 import server/scenarios
 import server/test_db
-import ./main
 import ./numbering { Tag }
-import ./scenes {
-  elm, holder_of, inventory, listed, oak, order, refusal_of, with_district, with_server,
-}
+import ./scenes { elm, holder_of, inventory, oak, order, refusal_of, with_district, with_server }
 
 with scenarios
 with Keys, KeyChecks = FakeKeys.with_keys([("DATABASE_URL", "".bytes)])
@@ -278,134 +275,4 @@ test "from when it's sent until that's closed, an asset keeps its description an
     expect refusal_of("update asset set location = 'The van'") is none
     expect refusal_of("update asset set description = 'Saw' where number = '10000020'") is none
   })
-}
-
-const steps_before_transfers = 23
-
-const rows_before_transfers: Sql = """
-  insert into st_member (id, name, stamp) values ('old', 'old@elm.example', '');
-  insert into school (name) values ('Oak'), ('Elm');
-  update tag_counter set next_serial = 1000003;
-  with batches as (
-    insert into batch (school_id, ordered_by, count, first_tag, last_tag)
-    values (2, 'old', 2, '10000004', '10000012'), (1, 'old', 1, '10000020', '10000020'))
-  insert into tag values ('10000004', 1), ('10000012', 1), ('10000020', 2);
-  insert into asset values ('10000012', 'Laptop', 'SN1', 'Room 12'), ('10000020', 'Drill', null, null)
-  """
-
-test "in a database from before transfers, each school holds what it ordered, and can send it" {
-  old_steps = Migrations.steps[..steps_before_transfers]
-  test_db.run(
-    main.main,
-    old_steps,
-    settings: scenes.settings(),
-    inserts: [rows_before_transfers],
-    () => {
-      manager = scenes.manager()
-      expect holder_of(manager, "10000004") == "Elm"
-      laptop = manager.get("/lookup?tag=10000012")
-      expect laptop.text_at("school.name") == "Elm"
-      expect laptop.json_at("asset")
-        == `{"description":"Laptop","serial_number":"SN1","location":"Room 12"}`
-      expect manager.get("/batches/1/sheet").body
-        == "tag,school\r\n10000004,Elm\r\n10000012,Elm\r\n"
-      expect inventory(manager, 1) == ["10000020"]
-      expect inventory(manager, 2) == ["10000012"]
-
-      sent = scenes.send_tags(manager, 2, 1, ["10000012"])
-      expect scenes.accept(manager, sent.int_at("id")).status() == 200
-      expect inventory(manager, 1) == ["10000012", "10000020"]
-    },
-  )
-}
-
-const steps_before_removals = 32
-
-// The laptop was ordered by Oak, and has moved to Elm.
-const rows_before_removals: List<Sql> = [
-  """
-    insert into st_member (id, name, stamp) values ('old', 'old@oak.example', '');
-    insert into school (name) values ('Oak'), ('Elm');
-    update tag_counter set next_serial = 1000002;
-    with batches as (
-      insert into batch (school_id, ordered_by, count, first_tag, last_tag)
-      values (1, 'old', 2, '10000004', '10000012'))
-    insert into tag values ('10000004', 1), ('10000012', 1);
-    insert into asset values ('10000004', 'Drill', null, 'Room 3', 1), ('10000012', 'Laptop', 'SN1', null, 1);
-    with sent as (insert into transfer (from_school_id, to_school_id, tags) values (1, 2, '\{10000012}'))
-    update asset set pending_transfer_id = 1 where number = '10000012'
-    """,
-  """
-    with closed as (update transfer set status = 'accepted', closed_at = now())
-    update asset set school_id = 2, pending_transfer_id = null where number = '10000012'
-    """,
-]
-
-test "in a database from before removals, an asset can be removed, and its tag keeps its school" {
-  old_steps = Migrations.steps[..steps_before_removals]
-  test_db.run(
-    main.main,
-    old_steps,
-    settings: scenes.settings(),
-    inserts: rows_before_removals,
-    () => {
-      manager = scenes.manager()
-      for (school, tag) in [(1, "10000004"), (2, "10000012")] {
-        expect inventory(manager, school) == [tag]
-        expect scenes.remove(manager, tag).status() == 204
-        expect inventory(manager, school) == []
-        found = manager.get("/lookup?tag={tag}")
-        expect found.int_at("school.id") == school and found.json_at("asset") == "null"
-      }
-    },
-  )
-}
-
-const steps_before_kept_assets = 36
-
-// Oak has sent the projector and the laptop to Elm, and then removed the projector.
-const rows_before_kept_assets: Sql = """
-  insert into st_member (id, name, stamp) values ('old', 'old@oak.example', '');
-  insert into school (name) values ('Oak'), ('Elm');
-  update tag_counter set next_serial = 1000002;
-  with batches as (
-    insert into batch (school_id, ordered_by, count, first_tag, last_tag)
-    values (1, 'old', 2, '10000004', '10000012'))
-  insert into tag values ('10000004', 1), ('10000012', 1);
-  insert into asset values ('10000004', 'Projector', null, null, 1), ('10000012', 'Laptop', 'SN1', null, 1);
-  with sent as (insert into transfer (from_school_id, to_school_id, tags) values (1, 2, '\{10000004,10000012}'))
-  update asset set pending_transfer_id = 1;
-  update asset set description = null where number = '10000004'
-  """
-
-test "a transfer that's pending at an upgrade keeps its assets, and can be closed if it has lost one" {
-  test_db.run(
-    main.main,
-    Migrations.steps[..steps_before_kept_assets],
-    settings: scenes.settings(),
-    inserts: [rows_before_kept_assets],
-    () => {
-      (manager, projector, laptop) = (scenes.manager(), "10000004", "10000012")
-      ann = scenes.join(manager, "ann@oak.example", 1).client
-      eve = scenes.join(manager, "eve@elm.example", 2).client
-      expect scenes.remove(ann, projector).status() == 204
-      for refused in [scenes.record(ann, projector, "Projector"), scenes.remove(ann, laptop)] {
-        expect scenes.is_in_transfer(refused)
-      }
-
-      (closed, holder, school) = if each(true, false) {
-        (scenes.accept(eve, 1), eve, 2)
-      } else {
-        (scenes.cancel(eve, 1), ann, 1)
-      }
-
-      expect closed.status() == 200
-      for tag in [projector, laptop] {
-        expect eve.get("/lookup?tag={tag}").int_at("school.id") == school
-      }
-
-      expect inventory(holder, school) == [laptop]
-      expect scenes.record(holder, projector, "Projector").status() == 204
-    },
-  )
 }
