@@ -1,22 +1,18 @@
 import keys { FakeKeys }
 import tasks
-import server/scenarios { Reply, TestClient, anonymous, kill, start }
-import server/test_db
+import server/scenarios { anonymous, kill, start }
 import ./scenes {
-  District, accept, asset_under, cancel, drill, elm, inventory, is_in_transfer, laptop, laptop_in,
-  listed, looked_up, oak, oaks_unused, order, projector, put_laptop_in, record, remove, send_tags,
-  tablet, with_equipment,
+  District, accept, asset_rows, asset_under, drill, elm, inventory, laptop, listed, looked_up, oak,
+  oaks_unused, order, projector, record, remove, send_tags, tablet, with_equipment,
 }
 
 with scenarios
 with Keys, KeyChecks = FakeKeys.with_keys([("DATABASE_URL", "".bytes)])
 
-fn saved_rows() -> List<List<Text?>> { test_db.rows("select * from asset order by number") }
-
 test "only the holding school or the manager removes an asset, and a refusal changes nothing" {
   with_equipment(district => {
     District { manager, ann, eve } = district
-    before = saved_rows()
+    before = asset_rows()
     (in_use, unused) = (remove(eve, laptop), remove(eve, oaks_unused))
     expect in_use.status() == 404 and unused.status() == 404 and in_use.body == unused.body
     for by in [ann, manager] {
@@ -25,7 +21,7 @@ test "only the holding school or the manager removes an asset, and a refusal cha
 
     expect remove(anonymous(), laptop).status() == 401
     expect inventory(ann, oak) == [projector, laptop]
-    expect saved_rows() == before
+    expect asset_rows() == before
   })
 }
 
@@ -43,10 +39,10 @@ test "a removed asset is in no lookup or list, and removing from an unused label
     expect inventory(ann, oak) == [projector]
     expect [projector, drill].map(tag => looked_up(ann, tag)) == others
 
-    before = saved_rows()
+    before = asset_rows()
     expect remove(ann, laptop).status() == 204 and remove(ann, oaks_unused).status() == 204
     expect remove(eve, laptop).status() == 404
-    expect saved_rows() == before
+    expect asset_rows() == before
   })
 }
 
@@ -134,50 +130,6 @@ test "a tag that has moved stays with its new school when its asset is removed" 
   })
 }
 
-test "while its tag is in a pending transfer, an asset can't be removed or swapped for another" {
-  with_equipment(district => {
-    District { manager, ann, eve } = district
-    _ = send_tags(ann, oak, elm, [laptop])
-    (before, path) = (saved_rows(), "/assets/{laptop}")
-    for by in [ann, manager] {
-      expect is_in_transfer(remove(by, laptop))
-      for other in [
-        `{"description": "Broken chair", "serial_number": "SN1"}`,
-        `{"description": "laptop", "serial_number": "SN1"}`,
-        `{"description": "Laptop", "serial_number": "SN2"}`,
-        `{"description": "Laptop", "serial_number": null}`,
-        `{"description": "Laptop", "location": "Room 12"}`,
-      ] {
-        expect is_in_transfer(by.put(path, other))
-      }
-    }
-
-    expect remove(eve, laptop).status() == 404 and record(eve, laptop, "Saw").status() == 404
-    expect remove(anonymous(), laptop).status() == 401
-    expect record(anonymous(), laptop, "Saw").status() == 401
-    expect record(ann, laptop, "").status() == 400
-    expect saved_rows() == before
-    expect looked_up(eve, laptop) == ("Oak High", laptop_in("Room 12"))
-
-    expect put_laptop_in(ann, "Loading dock").status() == 204
-    expect looked_up(eve, laptop) == ("Oak High", laptop_in("Loading dock"))
-    expect remove(ann, projector).status() == 204
-    expect accept(eve, 1).status() == 200
-    expect looked_up(eve, laptop) == ("Elm Middle", laptop_in(none))
-    expect remove(eve, laptop).status() == 204
-  })
-}
-
-test "to correct an asset, the sender cancels its transfer, records it and sends it again" {
-  with_equipment(district => {
-    District { ann, eve, .. } = district
-    _ = cancel(ann, send_tags(ann, oak, elm, [laptop]).int_at("id"))
-    expect record(ann, laptop, "Tablet").status() == 204
-    expect accept(eve, send_tags(ann, oak, elm, [laptop]).int_at("id")).status() == 200
-    expect looked_up(eve, laptop) == ("Elm Middle", tablet)
-  })
-}
-
 // ## Races and crashes
 
 test "an asset that's removed as another is recorded leaves nothing, or just the new one" {
@@ -192,61 +144,6 @@ test "an asset that's removed as another is recorded leaves nothing, or just the
 
     expect statuses == (204, 204)
     expect ["null", tablet].has(asset_under(district.ann, laptop))
-  })
-}
-
-test "of a removal and a transfer of the same asset at once, one is refused" {
-  set_time_limit(5m)
-  with_equipment(district => {
-    District { manager, ann, eve } = district
-    _ = cancel(ann, send_tags(ann, oak, elm, [laptop]).int_at("id"))
-    expect record(ann, laptop, "Tablet").status() == 204
-    (removed, sent) = simulate(only: [], () => {
-      tasks.all(() => remove(manager, laptop), () => send_tags(ann, oak, elm, [projector, laptop]))
-    })
-
-    if sent.status() == 201 {
-      expect is_in_transfer(removed)
-      expect accept(eve, sent.int_at("id")).status() == 200
-      expect looked_up(ann, laptop) == ("Elm Middle", tablet)
-    } else {
-      expect (removed.status(), sent.status(), sent.text_at("code")) == (204, 409, "no_asset")
-      expect listed(eve.get("/transfers"), "status") == ["canceled"]
-      expect looked_up(ann, laptop) == ("Oak High", "null")
-    }
-  })
-}
-
-test "an asset that's swapped as its tag is sent is either swapped first or kept" {
-  set_time_limit(5m)
-  with_equipment(district => {
-    District { manager, ann, eve } = district
-    (recorded, as_sent) = simulate(only: [], () => {
-      tasks.all(
-        () => record(manager, laptop, "Tablet"),
-        () => {
-          expect send_tags(ann, oak, elm, [laptop]).status() == 201
-          asset_under(eve, laptop)
-        },
-      )
-    })
-
-    expect recorded.status() == 204 or is_in_transfer(recorded)
-    expect as_sent == if recorded.status() == 204 { copy tablet } else { laptop_in("Room 12") }
-    expect asset_under(eve, laptop) == as_sent
-  })
-}
-
-test "as a transfer is accepted, the sender can't remove its asset, before or after" {
-  set_time_limit(5m)
-  with_equipment(district => {
-    _ = send_tags(district.ann, oak, elm, [projector, laptop])
-    statuses = simulate(only: [], () => {
-      tasks.all(() => remove(district.ann, laptop).status(), () => accept(district.eve, 1).status())
-    })
-
-    expect statuses is (409 | 404, 200)
-    expect looked_up(district.eve, laptop) == ("Elm Middle", laptop_in(none))
   })
 }
 

@@ -1,6 +1,6 @@
-// Whether an invitation lets its owner in, when its mail has to wait for the relay.
+// Whether an invitation lets its owner in, as it's used, replaced, delayed or withdrawn.
 import keys { FakeKeys }
-import server/scenarios { Checkpoint, TestClient, checkpoint, kill, set_peer, start, wait }
+import server/scenarios { Checkpoint, TestClient, checkpoint, day, kill, set_peer, start, wait }
 import ./scenes {
   choose_password, elm, forgot, invite, log_in, mailed_code, mailed_codes, oak, password,
   with_schools,
@@ -11,6 +11,84 @@ with Keys, KeyChecks = FakeKeys.with_keys([("DATABASE_URL", "".bytes)])
 
 const cy: Str = "cy@oak.example"
 const di: Str = "di@oak.example"
+
+test "an invited technician chooses a password with the mailed code, which works once" {
+  with_schools(manager => {
+    since = checkpoint()
+    expect invite(manager, cy, oak).status() == 201
+    code = mailed_code(since, cy)
+    expect scenes.log_in(cy, password).status() == 401
+    expect choose_password("not the code", password).status() == 403
+    expect choose_password(code, "short").status() == 400
+    expect choose_password(code, password).status() == 204
+    expect choose_password(code, "another long password").status() == 403
+    expect scenes.log_in(cy, password).status() == 200
+  })
+}
+
+test "a second invitation replaces the first, and ends after a week" {
+  with_schools(manager => {
+    since = checkpoint()
+    id = invite(manager, cy, oak).text_at("id")
+    first = mailed_code(since, cy)
+
+    later = checkpoint()
+    again = invite(manager, cy, elm)
+    expect again.text_at("id") == id and again.int_at("school_id") == elm
+    second = mailed_code(later, cy)
+    expect choose_password(first, password).status() == 403
+
+    kill()
+    wait(day * 7 + 1m)
+    start([])
+    expect choose_password(second, password).status() == 403
+  })
+}
+
+test "an invitation still works just before its week is up" {
+  with_schools(manager => {
+    since = checkpoint()
+    _ = invite(manager, cy, oak)
+    code = mailed_code(since, cy)
+    scenes.skip(day * 7 - 1m)
+    expect choose_password(code, "password").status() == 400
+    expect choose_password(code, password).status() == 204
+  })
+}
+
+test "asking for a reset renews an invitation, but not one that has run out" {
+  with_schools(manager => {
+    _ = invite(manager, cy, oak)
+    wait(1m)
+    scenes.skip(day * 6)
+    renewal = checkpoint()
+    expect scenes.forgot(cy).status() == 202
+    code = mailed_code(renewal, cy)
+
+    scenes.skip(day * 7 + 1m)
+    too_late = checkpoint()
+    expect scenes.forgot(cy).status() == 202
+    wait(1m)
+    expect too_late.outgoing_calls("MAIL").is_empty()
+    expect choose_password(code, password).status() == 403
+  })
+}
+
+test "an invitation outlasts a relay that's down and a crash" {
+  with_schools(manager => {
+    set_peer("smtp", :down)
+    expect invite(manager, cy, oak).status() == 201
+    wait(5s)
+    kill()
+
+    set_peer("smtp", :ok)
+    since = checkpoint()
+    start([])
+    expect choose_password(mailed_code(since, cy), password).status() == 204
+  })
+}
+
+// ## Withdrawn invitations
 
 fn disable_and_enable(manager: TestClient, id: Str) {
   expect scenes.disable(manager, id).status() == 204
@@ -34,6 +112,35 @@ fn expect_no_way_in(since: Checkpoint, email: Str) {
   }
 
   expect log_in(email, password).status() == 401
+}
+
+test "disabling someone withdraws their invitation" {
+  with_schools(manager => {
+    since = checkpoint()
+    id = invite(manager, cy, oak).text_at("id")
+    code = mailed_code(since, cy)
+    expect manager.get("/technicians").text_at("items.0.status") == "invited"
+    expect scenes.disable(manager, id).status() == 204
+    expect choose_password(code, password).status() == 403
+  })
+}
+
+test "someone whose invitation was withdrawn has to be enabled, and then invited again" {
+  with_schools(manager => {
+    since = checkpoint()
+    id = invite(manager, cy, oak).text_at("id")
+    code = mailed_code(since, cy)
+    expect scenes.disable(manager, id).status() == 204
+    expect invite(manager, cy, oak).status() == 409
+    expect scenes.enable(manager, id).status() == 204
+    expect choose_password(code, password).status() == 403
+
+    later = checkpoint()
+    expect scenes.forgot(cy).status() == 202
+    wait(1m)
+    expect later.outgoing_calls("MAIL").is_empty()
+    expect scenes.join(manager, cy, oak).id == id
+  })
 }
 
 test "an invitation that's withdrawn while its mail waits gives no code, and a delayed one works" {
@@ -94,6 +201,19 @@ test "of the invitations that are waiting at an upgrade, one that was withdrawn 
     expect choose_password(mailed_code(since, di), password).status() == 204
     expect_no_way_in(since, cy)
     expect scenes.join(manager, cy, oak).id == id
+  })
+}
+
+test "an invitation that's withdrawn just as its mail is tried gives no code that works" {
+  set_time_limit(5m)
+  with_schools(manager => {
+    since = checkpoint()
+    simulate(only: [], () => {
+      disable_and_enable(manager, invite(manager, cy, oak).text_at("id"))
+      wait(2s)
+    })
+
+    expect_no_way_in(since, cy)
   })
 }
 
@@ -188,17 +308,4 @@ test "whatever came before, a withdrawal or a restore ends an invitation until t
 ) {
   set_time_limit(5m)
   check_invitation(before + [each(Step.disable_and_enable, Step.restore)] + after)
-}
-
-test "an invitation that's withdrawn just as its mail is tried gives no code that works" {
-  set_time_limit(5m)
-  with_schools(manager => {
-    since = checkpoint()
-    simulate(only: [], () => {
-      disable_and_enable(manager, invite(manager, cy, oak).text_at("id"))
-      wait(2s)
-    })
-
-    expect_no_way_in(since, cy)
-  })
 }

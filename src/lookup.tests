@@ -1,6 +1,6 @@
 import keys { FakeKeys }
 import server/scenarios { TestClient, anonymous }
-import ./scenes { District, elm, listed, oak, order, record, with_district }
+import ./scenes { elm, listed, oak, order, record, with_district }
 
 with scenarios
 with Keys, KeyChecks = FakeKeys.with_keys([("DATABASE_URL", "".bytes)])

@@ -2,7 +2,7 @@
 // and clock.
 import json
 import sql
-import server/db { Db, Schema }
+import server/db { Db }
 import server/scenarios {
   Checkpoint, Reply, TestClient, anonymous, as_user, becomes_true, checkpoint, kill,
   mail_relay_address, start, start_command, wait,
@@ -158,6 +158,8 @@ pub fn looked_up(by: TestClient, tag: Str) -> (Text, Text) {
 
 pub fn holder_of(by: TestClient, tag: Str) -> Text { looked_up(by, tag).0 }
 pub fn asset_under(by: TestClient, tag: Str) -> Text { looked_up(by, tag).1 }
+
+pub fn asset_rows() -> List<List<Text?>> { test_db.rows("select * from asset order by number") }
 
 // ## Scenes, each of which builds on the last
 

@@ -1,25 +1,11 @@
 import keys { FakeKeys }
-import server/scenarios { checkpoint, day, kill, set_peer, start, wait }
-import ./scenes { add_school, choose_password, invite, mailed_code, password, with_server }
+import server/scenarios { checkpoint, wait }
+import ./scenes { add_school, invite, password, with_server }
 
 with scenarios
 with Keys, KeyChecks = FakeKeys.with_keys([("DATABASE_URL", "".bytes)])
 
 const ann: Str = "ann@oak.example"
-
-test "an invited technician chooses a password with the mailed code, which works once" {
-  with_server(() => {
-    (manager, since) = (scenes.manager(), checkpoint())
-    expect invite(manager, ann, add_school(manager, "Oak")).status() == 201
-    code = mailed_code(since, ann)
-    expect scenes.log_in(ann, password).status() == 401
-    expect choose_password("not the code", password).status() == 403
-    expect choose_password(code, "short").status() == 400
-    expect choose_password(code, password).status() == 204
-    expect choose_password(code, "another long password").status() == 403
-    expect scenes.log_in(ann, password).status() == 200
-  })
-}
 
 test "only the manager invites, and only a new address to a real school" {
   with_server(() => {
@@ -52,71 +38,6 @@ test "an address that can't be mailed isn't invited" {
   })
 }
 
-test "a second invitation replaces the first, and ends after a week" {
-  with_server(() => {
-    (manager, since) = (scenes.manager(), checkpoint())
-    (oak, elm) = (add_school(manager, "Oak"), add_school(manager, "Elm"))
-    id = invite(manager, ann, oak).text_at("id")
-    first = mailed_code(since, ann)
-
-    later = checkpoint()
-    again = invite(manager, ann, elm)
-    expect again.text_at("id") == id and again.int_at("school_id") == elm
-    second = mailed_code(later, ann)
-    expect choose_password(first, password).status() == 403
-
-    kill()
-    wait(day * 7 + 1m)
-    start([])
-    expect choose_password(second, password).status() == 403
-  })
-}
-
-test "an invitation still works just before its week is up" {
-  with_server(() => {
-    (manager, since) = (scenes.manager(), checkpoint())
-    _ = invite(manager, ann, add_school(manager, "Oak"))
-    code = mailed_code(since, ann)
-    scenes.skip(day * 7 - 1m)
-    expect choose_password(code, "password").status() == 400
-    expect choose_password(code, password).status() == 204
-  })
-}
-
-test "asking for a reset renews an invitation, but not one that has run out" {
-  with_server(() => {
-    manager = scenes.manager()
-    _ = invite(manager, ann, add_school(manager, "Oak"))
-    wait(1m)
-    scenes.skip(day * 6)
-    renewal = checkpoint()
-    expect scenes.forgot(ann).status() == 202
-    code = mailed_code(renewal, ann)
-
-    scenes.skip(day * 7 + 1m)
-    too_late = checkpoint()
-    expect scenes.forgot(ann).status() == 202
-    wait(1m)
-    expect too_late.outgoing_calls("MAIL").is_empty()
-    expect choose_password(code, password).status() == 403
-  })
-}
-
-test "an invitation outlasts a relay that's down and a crash" {
-  with_server(() => {
-    manager = scenes.manager()
-    set_peer("smtp", :down)
-    expect invite(manager, ann, add_school(manager, "Oak")).status() == 201
-    wait(5s)
-    kill()
-
-    set_peer("smtp", :ok)
-    since = checkpoint()
-    start([])
-    expect choose_password(mailed_code(since, ann), password).status() == 204
-  })
-}
-
 test "a disabled technician stays out until they're enabled" {
   with_server(() => {
     manager = scenes.manager()
@@ -136,36 +57,6 @@ test "a disabled technician stays out until they're enabled" {
     expect scenes.enable(manager, technician.id).status() == 204
     expect manager.get("/technicians").text_at("items.0.status") == "active"
     expect scenes.log_in(ann, password).status() == 200
-  })
-}
-
-test "disabling someone withdraws their invitation" {
-  with_server(() => {
-    (manager, since) = (scenes.manager(), checkpoint())
-    id = invite(manager, ann, add_school(manager, "Oak")).text_at("id")
-    code = mailed_code(since, ann)
-    expect manager.get("/technicians").text_at("items.0.status") == "invited"
-    expect scenes.disable(manager, id).status() == 204
-    expect choose_password(code, password).status() == 403
-  })
-}
-
-test "someone whose invitation was withdrawn has to be enabled, and then invited again" {
-  with_server(() => {
-    (manager, since) = (scenes.manager(), checkpoint())
-    oak = add_school(manager, "Oak")
-    id = invite(manager, ann, oak).text_at("id")
-    code = mailed_code(since, ann)
-    expect scenes.disable(manager, id).status() == 204
-    expect invite(manager, ann, oak).status() == 409
-    expect scenes.enable(manager, id).status() == 204
-    expect choose_password(code, password).status() == 403
-
-    later = checkpoint()
-    expect scenes.forgot(ann).status() == 202
-    wait(1m)
-    expect later.outgoing_calls("MAIL").is_empty()
-    expect scenes.join(manager, ann, oak).id == id
   })
 }
 

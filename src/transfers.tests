@@ -1,9 +1,10 @@
 import keys { FakeKeys }
 import tasks
-import server/scenarios { Reply, TestClient, wait }
+import server/scenarios { Reply, TestClient, anonymous, wait }
 import ./scenes {
-  District, accept, add_pine, asset_under, cancel, drill, elm, holder_of, inventory, laptop, listed,
-  oak, oaks_unused, order, pine, projector, put_laptop_in, record, send_tags, with_equipment,
+  District, accept, add_pine, asset_rows, asset_under, cancel, drill, elm, holder_of, inventory,
+  is_in_transfer, laptop, laptop_in, listed, looked_up, oak, oaks_unused, order, pine, projector,
+  put_laptop_in, record, remove, send_tags, tablet, with_equipment,
 }
 
 with scenarios
@@ -245,6 +246,107 @@ test "an accepted transfer's sheet gives the receiver labels for the tags that i
     _ = accept(eve, send_tags(ann, oak, elm, [laptop]).int_at("id"))
     expect eve.get(path).body == sheet.body
     expect ann.get("/transfers/{onward}/sheet").body == "tag,school\r\n"
+  })
+}
+
+// ## A pending transfer keeps its assets
+
+test "while its tag is in a pending transfer, an asset can't be removed or swapped for another" {
+  with_equipment(district => {
+    District { manager, ann, eve } = district
+    _ = send_tags(ann, oak, elm, [laptop])
+    (before, path) = (asset_rows(), "/assets/{laptop}")
+    for by in [ann, manager] {
+      expect is_in_transfer(remove(by, laptop))
+      for other in [
+        `{"description": "Broken chair", "serial_number": "SN1"}`,
+        `{"description": "laptop", "serial_number": "SN1"}`,
+        `{"description": "Laptop", "serial_number": "SN2"}`,
+        `{"description": "Laptop", "serial_number": null}`,
+        `{"description": "Laptop", "location": "Room 12"}`,
+      ] {
+        expect is_in_transfer(by.put(path, other))
+      }
+    }
+
+    expect remove(eve, laptop).status() == 404 and record(eve, laptop, "Saw").status() == 404
+    expect remove(anonymous(), laptop).status() == 401
+    expect record(anonymous(), laptop, "Saw").status() == 401
+    expect record(ann, laptop, "").status() == 400
+    expect asset_rows() == before
+    expect looked_up(eve, laptop) == ("Oak High", laptop_in("Room 12"))
+
+    expect put_laptop_in(ann, "Loading dock").status() == 204
+    expect looked_up(eve, laptop) == ("Oak High", laptop_in("Loading dock"))
+    expect remove(ann, projector).status() == 204
+    expect accept(eve, 1).status() == 200
+    expect looked_up(eve, laptop) == ("Elm Middle", laptop_in(none))
+    expect remove(eve, laptop).status() == 204
+  })
+}
+
+test "to correct an asset, the sender cancels its transfer, records it and sends it again" {
+  with_equipment(district => {
+    District { ann, eve, .. } = district
+    _ = cancel(ann, send_tags(ann, oak, elm, [laptop]).int_at("id"))
+    expect record(ann, laptop, "Tablet").status() == 204
+    expect accept(eve, send_tags(ann, oak, elm, [laptop]).int_at("id")).status() == 200
+    expect looked_up(eve, laptop) == ("Elm Middle", tablet)
+  })
+}
+
+test "of a removal and a transfer of the same asset at once, one is refused" {
+  set_time_limit(5m)
+  with_equipment(district => {
+    District { manager, ann, eve } = district
+    _ = cancel(ann, send_tags(ann, oak, elm, [laptop]).int_at("id"))
+    expect record(ann, laptop, "Tablet").status() == 204
+    (removed, sent) = simulate(only: [], () => {
+      tasks.all(() => remove(manager, laptop), () => send_tags(ann, oak, elm, [projector, laptop]))
+    })
+
+    if sent.status() == 201 {
+      expect is_in_transfer(removed)
+      expect accept(eve, sent.int_at("id")).status() == 200
+      expect looked_up(ann, laptop) == ("Elm Middle", tablet)
+    } else {
+      expect (removed.status(), sent.status(), sent.text_at("code")) == (204, 409, "no_asset")
+      expect listed(eve.get("/transfers"), "status") == ["canceled"]
+      expect looked_up(ann, laptop) == ("Oak High", "null")
+    }
+  })
+}
+
+test "an asset that's swapped as its tag is sent is either swapped first or kept" {
+  set_time_limit(5m)
+  with_equipment(district => {
+    District { manager, ann, eve } = district
+    (recorded, as_sent) = simulate(only: [], () => {
+      tasks.all(
+        () => record(manager, laptop, "Tablet"),
+        () => {
+          expect send_tags(ann, oak, elm, [laptop]).status() == 201
+          asset_under(eve, laptop)
+        },
+      )
+    })
+
+    expect recorded.status() == 204 or is_in_transfer(recorded)
+    expect as_sent == if recorded.status() == 204 { copy tablet } else { laptop_in("Room 12") }
+    expect asset_under(eve, laptop) == as_sent
+  })
+}
+
+test "as a transfer is accepted, the sender can't remove its asset, before or after" {
+  set_time_limit(5m)
+  with_equipment(district => {
+    _ = send_tags(district.ann, oak, elm, [projector, laptop])
+    statuses = simulate(only: [], () => {
+      tasks.all(() => remove(district.ann, laptop).status(), () => accept(district.eve, 1).status())
+    })
+
+    expect statuses is (409 | 404, 200)
+    expect looked_up(district.eve, laptop) == ("Elm Middle", laptop_in(none))
   })
 }
 
