@@ -130,6 +130,21 @@ test "a tag that has moved stays with its new school when its asset is removed" 
   })
 }
 
+test "a tag that comes back with another asset is on its batch's sheet again" {
+  with_equipment(district => {
+    District { ann, eve, .. } = district
+    expect accept(eve, send_tags(ann, oak, elm, [laptop]).int_at("id")).status() == 200
+    expect remove(eve, laptop).status() == 204
+    expect record(eve, laptop, "Tablet").status() == 204
+    expect accept(ann, send_tags(eve, elm, oak, [laptop]).int_at("id")).status() == 200
+
+    expect looked_up(ann, laptop) == ("Oak High", tablet)
+    expect ann.get("/batches/1/sheet").body
+      == "tag,school\r\n10000004,Oak High\r\n10000012,Oak High\r\n10000020,Oak High\r\n"
+    expect eve.get("/transfers/1/sheet").body == "tag,school\r\n"
+  })
+}
+
 // ## Races and crashes
 
 test "an asset that's removed as another is recorded leaves nothing, or just the new one" {

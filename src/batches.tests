@@ -47,8 +47,7 @@ test "batches are listed newest first, a hundred at a time" {
   with_district(district => {
     ids = List.filled_by(101, _ => order(district.ann, oak, 1).int_at("id"))
     first = district.ann.get("/batches")
-    listed = List.filled_by(first.int_at("items.size"), i => first.int_at("items.{i}.id"))
-    expect listed == ids[1..].reversed()
+    expect scenes.listed_ids(first) == ids[1..].reversed()
 
     rest = district.ann.get("/batches?after={first.text_at("next")}")
     expect rest.int_at("items.size") == 1 and rest.int_at("items.0.id") == ids[0]

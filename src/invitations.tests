@@ -74,6 +74,18 @@ test "asking for a reset renews an invitation, but not one that has run out" {
   })
 }
 
+test "someone who's moved before they accept joins the new school, with the same code" {
+  with_schools(manager => {
+    since = checkpoint()
+    id = invite(manager, cy, oak).text_at("id")
+    code = mailed_code(since, cy)
+    expect scenes.move_to(manager, id, elm).status() == 204
+    expect choose_password(code, password).status() == 204
+    listed = manager.get("/technicians")
+    expect (listed.text_at("items.0.status"), listed.int_at("items.0.school_id")) == ("active", elm)
+  })
+}
+
 test "an invitation outlasts a relay that's down and a crash" {
   with_schools(manager => {
     set_peer("smtp", :down)

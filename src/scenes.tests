@@ -144,6 +144,10 @@ pub fn listed(page: Reply, field: Str) -> List<Text> {
   List.filled_by(page.int_at("items.size"), i => page.text_at("items.{i}.{field}"))
 }
 
+pub fn listed_ids(page: Reply) -> List<Int> {
+  List.filled_by(page.int_at("items.size"), i => page.int_at("items.{i}.id"))
+}
+
 // Returns the tags on the first page of a school's assets.
 pub fn inventory(by: TestClient, school_id: Int) -> List<Text> {
   listed(by.get("/schools/{school_id}/assets"), "tag")

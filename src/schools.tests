@@ -20,6 +20,17 @@ test "the manager adds schools, each under its own name" {
   })
 }
 
+test "schools are listed in the order of their ids, a hundred at a time" {
+  scenes.with_district(district => {
+    for i in 0..99 { _ = scenes.add_school(district.manager, "School {i}") }
+    first = district.ann.get("/schools")
+    expect scenes.listed_ids(first) == List.filled_by(100, i => i + 1)
+
+    rest = district.ann.get("/schools?after={first.text_at("next")}")
+    expect rest.body == `{"items":[{"id":101,"name":"School 98"}]}`
+  })
+}
+
 test "a name that would spoil a label sheet is refused" {
   with_server(() => {
     manager = scenes.manager()

@@ -1,6 +1,6 @@
 import keys { FakeKeys }
 import tasks
-import server/scenarios { Reply, TestClient, anonymous, wait }
+import server/scenarios { Reply, TestClient, anonymous, checkpoint, wait }
 import ./scenes {
   District, accept, add_pine, asset_rows, asset_under, cancel, drill, elm, holder_of, inventory,
   is_in_transfer, laptop, laptop_in, listed, looked_up, oak, oaks_unused, order, pine, projector,
@@ -92,6 +92,21 @@ test "a transfer that's sent again under its idempotency key is made once" {
     expect again.status() == 201 and again.body == first.body
     expect send_tags(ann, oak, elm, [projector]).contains("key_reused")
     expect listed(ann.get("/transfers"), "status") == ["pending"]
+  })
+}
+
+test "a canceled transfer that's sent again under its key gets the first reply, and stays canceled" {
+  with_equipment(district => {
+    District { ann, eve, .. } = district
+    with_key = ann.with_header("idempotency-key", "k1")
+    first = send_tags(with_key, oak, elm, [laptop])
+    expect cancel(eve, first.int_at("id")).status() == 200
+
+    again = send_tags(with_key, oak, elm, [laptop])
+    expect again.status() == 201 and again.body == first.body
+    expect again.text_at("status") == "pending"
+    expect listed(ann.get("/transfers"), "status") == ["canceled"]
+    expect remove(ann, laptop).status() == 204
   })
 }
 
@@ -193,8 +208,7 @@ test "a school's transfers, from it and to it, are listed newest first, a hundre
     })
 
     first = ann.get("/transfers")
-    expect List.filled_by(first.int_at("items.size"), i => first.int_at("items.{i}.id"))
-      == ids[1..].reversed()
+    expect scenes.listed_ids(first) == ids[1..].reversed()
     rest = ann.get("/transfers?after={first.text_at("next")}")
     expect rest.int_at("items.size") == 1 and rest.int_at("items.0.id") == ids[0]
   })
@@ -214,6 +228,24 @@ test "a technician who's moved has only their new school's transfers, and not th
     expect listed(cy.client.get("/transfers"), "tags.0") == [drill]
     expect accept(cy.client, pines).status() == 200
     expect accept(district.eve, oaks).status() == 200
+  })
+}
+
+test "a transfer outlasts its sender's access, and once they're enabled they can reset their password" {
+  with_equipment(district => {
+    District { manager, ann, eve } = district
+    email = "ann@oak.example"
+    anns_id = scenes.log_in(email, scenes.password).text_at("id")
+    id = send_tags(ann, oak, elm, [laptop]).int_at("id")
+    expect scenes.disable(manager, anns_id).status() == 204
+    expect cancel(ann, id).status() == 401
+    expect accept(eve, id).status() == 200
+
+    expect scenes.enable(manager, anns_id).status() == 204
+    since = checkpoint()
+    expect scenes.forgot(email).status() == 202
+    code = scenes.mailed_code(since, email)
+    expect scenes.choose_password(code, "a brand new password").status() == 204
   })
 }
 
@@ -282,6 +314,19 @@ test "while its tag is in a pending transfer, an asset can't be removed or swapp
     expect accept(eve, 1).status() == 200
     expect looked_up(eve, laptop) == ("Elm Middle", laptop_in(none))
     expect remove(eve, laptop).status() == 204
+  })
+}
+
+test "an asset's fields can't be blank, and are kept and compared with their spaces" {
+  with_equipment(district => {
+    (ann, path) = (district.ann, "/assets/{laptop}")
+    expect ann.put(path, `{"description": "Laptop", "serial_number": ""}`).status() == 400
+    expect ann.put(path, `{"description": "Laptop", "location": " "}`).status() == 400
+    expect record(ann, laptop, " Laptop ").status() == 204
+    expect asset_under(ann, laptop)
+      == `{"description":" Laptop ","serial_number":null,"location":null}`
+    expect send_tags(ann, oak, elm, [laptop]).status() == 201
+    expect is_in_transfer(record(ann, laptop, "Laptop"))
   })
 }
 
