@@ -96,22 +96,19 @@ pub fn batches_ordered_by(user: User) -> sql.Rows<Batches> {
 
 pub fn own_schools(user: User) -> sql.Rows<Schools> {
   if user.staff is not none { return Schools.rows().read_only() }
-  Schools.rows().where("id = (select technician.school_id from {own_placement(user)})").read_only()
+  Schools.rows().where(is_own_school(user, "id")).read_only()
 }
 
 pub fn own_batches(user: User) -> sql.Writable<Batches, sql.Everyone> {
   if user.staff is not none { return Batches.rows() }
-  Batches.rows()
-    .restrict_to("school_id = by_index((select technician.school_id from {own_placement(user)}))")
+  Batches.rows().restrict_to(is_own_school_by_index(user, "school_id"))
 }
 
 // Includes those that are now held elsewhere.
 pub fn ordered_tags(user: User) -> sql.Writable<Tags, sql.Everyone> {
   if user.staff is not none { return Tags.rows() }
-  Tags.rows().restrict_to("""
-    (select batch.school_id from {all_batches(user.caller)} where batch.id = tag.batch_id)
-      = (select technician.school_id from {own_placement(user)})
-    """)
+  batches = all_batches(user.caller).where(is_own_school(user, "school_id"))
+  Tags.rows().restrict_to("(select count(*) from {batches} where batch.id = tag.batch_id) = 1")
 }
 
 pub fn own_holdings(user: User) -> sql.Rows<Holding> {
@@ -123,23 +120,21 @@ pub fn own_holdings(user: User) -> sql.Rows<Holding> {
 
 pub fn own_assets(user: User) -> sql.Writable<Assets, sql.Everyone> {
   if user.staff is not none { return Assets.rows() }
-  Assets.rows()
-    .restrict_to("school_id = by_index((select technician.school_id from {own_placement(user)}))")
+  Assets.rows().restrict_to(is_own_school_by_index(user, "school_id"))
 }
 
 // Those from the school, and those to it.
 pub fn own_transfers(user: User) -> sql.Writable<Transfers, sql.Everyone> {
   if user.staff is not none { return Transfers.rows() }
   Transfers.rows().where_any([
-    "from_school_id = by_index((select technician.school_id from {own_placement(user)}))",
-    "to_school_id = by_index((select technician.school_id from {own_placement(user)}))",
+    is_own_school_by_index(user, "from_school_id"),
+    is_own_school_by_index(user, "to_school_id"),
   ])
 }
 
 pub fn outgoing_transfers(user: User) -> sql.Writable<Transfers, sql.Everyone> {
   if user.staff is not none { return Transfers.rows() }
-  Transfers.rows()
-    .restrict_to("from_school_id = (select technician.school_id from {own_placement(user)})")
+  Transfers.rows().restrict_to(is_own_school(user, "from_school_id"))
 }
 
 // Either school can close a transfer, which ends its hold on these.
@@ -148,6 +143,23 @@ pub fn assets_in_own_transfers(user: User) -> sql.Writable<Assets, sql.Everyone>
     "(select count(*) from {own_transfers(user)} where transfer.id = asset.pending_transfer_id) = 1",
     after_write: "pending_transfer_id is null",
   )
+}
+
+// The condition that `column` is the id of the school where the caller works. Each statement reads
+// that anew, so a technician who's moved loses their old school at once.
+fn is_own_school<T: sql.Named>(user: User, column: sql.Fragment<T>) -> sql.Where<T> {
+  "{column} = (select technician.school_id from {own_placement(user)})"
+}
+
+// The same condition, through the database's `by_index`. That only returns its argument, but it's
+// declared to be costly. So Postgres uses the column's index, which calls it once. Otherwise it may
+// fill a small school's page by going through every school's rows in order.
+//
+// A rule needs this if its rows are listed in pages, and then an index has to begin with `column`.
+// If they're only added, or found by their keys, use `is_own_school`. Add any new list to
+// test/large_inventory.py, which counts the rows that are read.
+fn is_own_school_by_index<T: sql.Named>(user: User, column: sql.Fragment<T>) -> sql.Where<T> {
+  "{column} = by_index((select technician.school_id from {own_placement(user)}))"
 }
 
 fn own_placement(user: User) -> sql.Rows<Technicians> {

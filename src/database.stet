@@ -176,9 +176,7 @@ pub Migrations is db.Schema {
     ).ignorable(),
     db_rules.on_delete("counter_is_never_deleted", "tag_counter", "false").ignorable(),
 
-    // Postgres may find a small school's page by going through everyone's rows in order. This
-    // function only returns its argument, but it's declared to be costly. So for `column =
-    // by_index(x)` Postgres uses the column's index, which calls it once and not for each row.
+    // `own_school_by_index`, in access.stet, says what this is for.
     db.step(
       "create_by_index",
       """
