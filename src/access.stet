@@ -8,6 +8,7 @@ import server/members { Member }
 import server/members_sql
 import server/row_ids { Id }
 import server/tables
+import ./equipment { AssetColumns }
 import ./numbering { Tag }
 
 // ## Callers
@@ -51,8 +52,10 @@ pub Batches is row_ids.Table {
 pub type Tags {}
 Tags is tables.Shared { name = "tag" }
 
-pub type Assets {}
-Assets is tables.Shared { name = "asset" }
+// A tag gets a record with its first asset, and keeps it if that's removed, since it also says
+// which school holds the tag. So despite the table's name, a row may have no asset.
+pub type TagRecords {}
+TagRecords is tables.Shared { name = "asset" }
 
 pub type Transfers {}
 Transfers is tables.Shared { name = "transfer" }
@@ -67,18 +70,31 @@ pub Transfers is row_ids.Table {
 pub fn all_schools(_: SignedIn<Text>) -> sql.Rows<Schools> { Schools.rows().read_only() }
 pub fn all_batches(_: SignedIn<Text>) -> sql.Rows<Batches> { Batches.rows().read_only() }
 pub fn all_tags(_: SignedIn<Text>) -> sql.Rows<Tags> { Tags.rows().read_only() }
-pub fn all_assets(_: SignedIn<Text>) -> sql.Rows<Assets> { Assets.rows().read_only() }
 
-pub data Holding is sql.Row { number: Tag, batch_id: Id<Batches>, school_id: Id<Schools> }
+// An issued tag, with the school that holds it now and whatever is recorded under it.
+pub data Holding is sql.Row {
+  tag: TagState,
+  batch_id: Id<Batches>,
+  school_id: Id<Schools>,
+  recorded: AssetColumns,
+}
 
-// Each issued tag, with the school that holds it now. A join would let Postgres read every asset to
-// answer for a thousand tags.
+// The part of a holding that's cheap to read for a thousand tags.
+pub data TagState is sql.Row { number: Tag, has_asset: Bool, is_in_transfer: Bool }
+
+// Postgres drops the join from a statement that uses none of its columns, such as a sheet's. So the
+// school comes from a subquery, since with a join it might read every record for a thousand tags.
 pub fn all_holdings(user: SignedIn<Text>) -> sql.Rows<Holding> {
+  records = TagRecords.rows().read_only()
   """
-    select tag.number, tag.batch_id, coalesce(
-      (select asset.school_id from {all_assets(user)} where asset.number = tag.number),
-      (select batch.school_id from {all_batches(user)} where batch.id = tag.batch_id)) as school_id
-    from {all_tags(user)}
+    select tag.number, tag.batch_id,
+      coalesce(
+        (select asset.school_id from {records} where asset.number = tag.number),
+        (select batch.school_id from {all_batches(user)} where batch.id = tag.batch_id)) as school_id,
+      asset.description is not null as has_asset,
+      asset.pending_transfer_id is not null as is_in_transfer,
+      asset.description, asset.serial_number, asset.location
+    from {all_tags(user)} left join {records} on asset.number = tag.number
     """
 }
 
@@ -108,7 +124,7 @@ pub fn own_batches(user: User) -> sql.Writable<Batches, sql.Everyone> {
 pub fn ordered_tags(user: User) -> sql.Writable<Tags, sql.Everyone> {
   if user.staff is not none { return Tags.rows() }
   batches = all_batches(user.caller).where(is_own_school(user, "school_id"))
-  Tags.rows().restrict_to("(select count(*) from {batches} where batch.id = tag.batch_id) = 1")
+  Tags.rows().restrict_to("(select true from {batches} where batch.id = tag.batch_id) is true")
 }
 
 pub fn own_holdings(user: User) -> sql.Rows<Holding> {
@@ -118,9 +134,15 @@ pub fn own_holdings(user: User) -> sql.Rows<Holding> {
     """
 }
 
-pub fn own_assets(user: User) -> sql.Writable<Assets, sql.Everyone> {
-  if user.staff is not none { return Assets.rows() }
-  Assets.rows().restrict_to(is_own_school_by_index(user, "school_id"))
+// Includes those whose assets were removed.
+pub fn own_tag_records(user: User) -> sql.Writable<TagRecords, sql.Everyone> {
+  if user.staff is not none { return TagRecords.rows() }
+  TagRecords.rows().restrict_to(is_own_school_by_index(user, "school_id"))
+}
+
+// Just the records that have an asset.
+pub fn own_assets(user: User) -> sql.Writable<TagRecords, sql.Everyone> {
+  own_tag_records(user).where("description is not null")
 }
 
 // Those from the school, and those to it.
@@ -138,8 +160,8 @@ pub fn outgoing_transfers(user: User) -> sql.Writable<Transfers, sql.Everyone> {
 }
 
 // Either school can close a transfer, which ends its hold on these.
-pub fn assets_in_own_transfers(user: User) -> sql.Writable<Assets, sql.Everyone> {
-  Assets.rows().restrict_to(
+pub fn records_in_own_transfers(user: User) -> sql.Writable<TagRecords, sql.Everyone> {
+  TagRecords.rows().restrict_to(
     "(select count(*) from {own_transfers(user)} where transfer.id = asset.pending_transfer_id) = 1",
     after_write: "pending_transfer_id is null",
   )

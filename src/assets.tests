@@ -1,3 +1,4 @@
+import json
 import keys { FakeKeys }
 import tasks
 import server/scenarios

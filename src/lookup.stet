@@ -10,8 +10,8 @@ import server/owned
 import server/row_ids { Id }
 import server/verbs { Verbs }
 import ./access { Schools, User }
-import ./assets { Asset, Detail }
 import ./damm
+import ./equipment { Asset, AssetColumns }
 import ./numbering { Digits, Tag }
 import ./schools { School }
 import ./slips
@@ -77,7 +77,7 @@ fn list_assets(user: User, edit tx: Tx, id: Id<Schools>, paging: owned.Wanted<10
   school = error.found(tx.find<School>(access.own_schools(user), id))
   held: sql.Rows<EntryRow> = """
     select number, school_id, {school.name}::text as school_name, description, serial_number, location
-    from {access.own_assets(user)} where school_id = by_index({school.id}) and description is not null
+    from {access.own_assets(user)} where school_id = by_index({school.id})
     """
   page = tx.page<EntryRow>(held, "number", paging.page())
   Page { items: page.items.map(row => row.entry()), next: page.next }
@@ -88,18 +88,15 @@ data EntryRow is Row {
   number: Tag,
   school_id: Id<Schools>,
   school_name: Text,
-  description: Detail?,
-  serial_number: Detail?,
-  location: Detail?,
+  recorded: AssetColumns,
 }
 
 fn issued_among(user: SignedIn<Text>, tags: [Tag]) -> List<EntryRow> {
   db.all<EntryRow>("""
     select holding.number, school.id as school_id, school.name as school_name,
-      asset.description, asset.serial_number, asset.location
+      holding.description, holding.serial_number, holding.location
     from {access.all_holdings(user)} holding
     join {access.all_schools(user)} on school.id = holding.school_id
-    left join {access.all_assets(user)} on asset.number = holding.number
     where holding.number = any({tags}) order by holding.number
     """)
 }
@@ -110,9 +107,7 @@ fn EntryRow.entry(self) -> Entry {
   Entry {
     tag: @number,
     school: School { id: @school_id, name: @school_name },
-    asset: @description.map(description => {
-      Asset { description, serial_number: @serial_number, location: @location }
-    }),
+    asset: @recorded.asset(),
   }
 }
 
@@ -149,9 +144,9 @@ spec fn shows(entry: Entry, row: EntryRow) -> Bool {
     and entry.school.id == row.school_id
     and entry.school.name == row.school_name
     and match entry.asset {
-      none => row.description is none
-      some(asset) => row.description == some(asset.description)
-        and asset.serial_number == row.serial_number
-        and asset.location == row.location
+      none => row.recorded.description is none
+      some(asset) => row.recorded.description == some(asset.description)
+        and asset.serial_number == row.recorded.serial_number
+        and asset.location == row.recorded.location
     }
 }

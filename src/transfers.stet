@@ -9,7 +9,7 @@ import server/owned
 import server/row
 import server/row_ids { Id }
 import server/verbs { Verbs }
-import ./access { Schools, Transfers, User }
+import ./access { Schools, TagState, Transfers, User }
 import ./labels
 import ./numbering { Tag }
 import ./schools { School }
@@ -53,12 +53,9 @@ fn send_transfer(user: User, edit tx: Tx, new: NewTransfer) -> Created<Transfer>
   receiver = error.found(tx.find<School>(access.all_schools(user.caller), new.to_school_id))
 
   tags = new.tags.sorted().filter_map(typed => Tag.read(typed))
-  check_sendable(new.tags, tx.all<HeldTag>("""
-    select holding.number, asset.description is not null as has_asset,
-      asset.pending_transfer_id is not null as is_pending
-    from {access.own_holdings(user)} holding
-    left join {access.own_assets(user)} on asset.number = holding.number
-    where holding.school_id = {sender.id} and holding.number = any({to_look_up(tags)})
+  check_sendable(new.tags, tx.all<TagState>("""
+    select number, has_asset, is_in_transfer from {access.own_holdings(user)} holding
+    where school_id = {sender.id} and number = any({to_look_up(tags)})
     """))
 
   transfer = row.required(tx.execute_one<Transfer>("""
@@ -66,7 +63,7 @@ fn send_transfer(user: User, edit tx: Tx, new: NewTransfer) -> Created<Transfer>
     values ({sender.id}, {receiver.id}, {tags}::text[]) returning *
     """))
   tx.execute("""
-    update {access.own_assets(user)} set pending_transfer_id = {transfer.id}
+    update {access.own_tag_records(user)} set pending_transfer_id = {transfer.id}
     where number = any({to_look_up(tags)})
     """)
 
@@ -80,12 +77,10 @@ fn send_transfer(user: User, edit tx: Tx, new: NewTransfer) -> Created<Transfer>
 // The subquery hides how many there are. Told of a thousand, Postgres would read the whole table.
 fn to_look_up(tags: [Tag]) -> sql.Fragment<Tag> { "(select {tags}::text[])::text[]" }
 
-data HeldTag is Row { number: Text, has_asset: Bool, is_pending: Bool }
-
 // Names the first tag that isn't held, or if they all are, the first that can't go. It's named as a
 // field, since an error's own message can't have text from the request.
-fn check_sendable(typed: [Text], held: [HeldTag]) {
-  by_number = Map.of(held, tag => (tag.number, tag))
+fn check_sendable(typed: [Text], held: [TagState]) {
+  by_number = Map.of(held, tag => ("{tag.number}", tag))
   if typed.first_where(text => not by_number.has(text)) is some(text) {
     fail error.with_field(error.not_found("isn't held by the sending school"), text)
   }
@@ -95,7 +90,7 @@ fn check_sendable(typed: [Text], held: [HeldTag]) {
       fail error.with_field(error.conflict("has no asset", code: "no_asset"), text)
     }
 
-    if by_number[text].is_pending {
+    if by_number[text].is_in_transfer {
       fail error.with_field(error.conflict("is in a pending transfer", code: "in_transfer"), text)
     }
   }
@@ -110,7 +105,7 @@ fn accept_transfer(user: User, edit tx: Tx, id: Id<Transfers>) -> Transfer {
   (transfer, receiver) = find_as_receiver(edit tx, user, id)
   accepted = close(edit tx, user, transfer, :accepted)
   tx.execute("""
-    update {access.assets_in_own_transfers(user)}
+    update {access.records_in_own_transfers(user)}
     set school_id = {receiver.id}, location = null, pending_transfer_id = null
     where number = any({to_look_up(transfer.tags)})
     """)
@@ -121,7 +116,7 @@ fn cancel_transfer(user: User, edit tx: Tx, id: Id<Transfers>) -> Transfer {
   transfer = error.found(tx.find<Transfer>(access.own_transfers(user), id))
   canceled = close(edit tx, user, transfer, :canceled)
   tx.execute("""
-    update {access.assets_in_own_transfers(user)} set pending_transfer_id = null
+    update {access.records_in_own_transfers(user)} set pending_transfer_id = null
     where number = any({to_look_up(transfer.tags)})
     """)
   canceled
