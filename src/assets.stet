@@ -1,15 +1,21 @@
-// Records which piece of equipment each label was stuck on.
+// Records which piece of equipment each label was stuck on, and lists a school's equipment.
 import error
-import server/db { Tx }
+import sql
+import server/db { Page, Tx }
 import server/http
+import server/owned
+import server/row_ids { Id }
 import server/verbs { Verbs }
-import ./access { Holding, User }
+import ./access { Holding, Schools, User }
+import ./entries { Entry, EntryRow }
 import ./equipment { Asset, Detail }
 import ./numbering { Tag }
+import ./schools { School }
 
 pub fn add_routes(edit router: http.Router<Text>) {
   router.change("PUT /assets/:tag", record_asset)
   router.change("DELETE /assets/:tag", remove_asset)
+  router.query("GET /schools/:id/assets", list_assets)
 }
 
 // Replaces whatever was recorded before. A tag that fails its check never gets here, so a typing
@@ -42,6 +48,16 @@ fn remove_asset(user: User, edit tx: Tx, tag: Tag) {
     update {access.own_assets(user)} set description = null, serial_number = null, location = null
     where number = {tag}
     """)
+}
+
+fn list_assets(user: User, edit tx: Tx, id: Id<Schools>, paging: owned.Wanted<100>) -> Page<Entry> {
+  school = error.found(tx.find<School>(access.own_schools(user), id))
+  held: sql.Rows<EntryRow> = """
+    select number, school_id, {school.name}::text as school_name, description, serial_number, location
+    from {access.own_assets(user)} where school_id = by_index({school.id})
+    """
+  page = tx.page<EntryRow>(held, "number", paging.page())
+  Page { items: page.items.map(row => row.entry()), next: page.next }
 }
 
 // A tag that wasn't issued gets 404, and so does another school's.

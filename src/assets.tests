@@ -3,7 +3,7 @@ import keys { FakeKeys }
 import tasks
 import server/scenarios
 import server/test_db
-import ./scenes { oak, order, record, with_district }
+import ./scenes { elm, listed, oak, order, record, with_district }
 
 with scenarios
 with Keys, KeyChecks = FakeKeys.with_keys([("DATABASE_URL", "".bytes)])
@@ -49,6 +49,27 @@ test "each of an asset's fields has up to 200 characters" {
         expect district.ann.put("/assets/10000004", json.encode(asset)).status() == status
       }
     }
+  })
+}
+
+test "a school lists its tags that have an asset, in number order, each like a suggestion" {
+  with_district(district => {
+    (ann, path) = (district.ann, "/schools/{oak}/assets")
+    _ = order(ann, oak, 3)
+    _ = order(district.eve, elm, 1)
+    expect listed(ann.get(path), "tag") == []
+    _ = record(ann, "10000020", "Projector")
+    _ = ann.put("/assets/10000012", `{"description": "Laptop", "location": "Room 12"}`)
+    _ = record(district.eve, "10000036", "Drill")
+
+    expect ann.get(path).json_at("items") == ann.get("/lookup?tag=10000021").json_at("suggestions")
+    expect listed(district.manager.get(path), "tag") == ["10000012", "10000020"]
+    expect district.eve.get(path).status() == 404
+    expect district.manager.get("/schools/99/assets").status() == 404
+
+    first = ann.get("{path}?limit=1")
+    expect listed(first, "tag") == ["10000012"]
+    expect listed(ann.get("{path}?after={first.text_at("next")}"), "tag") == ["10000020"]
   })
 }
 

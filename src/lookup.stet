@@ -1,31 +1,19 @@
 // Finds the asset that a typed tag is on, or the issued tags that a mistyped one could have been.
-// Lists a school's equipment in the same form.
 import error
 import json { Json }
-import sql { Row }
 import unicode
-import server/db { Page, Tx }
+import server/db
 import server/http { SignedIn }
-import server/owned
-import server/row_ids { Id }
 import server/verbs { Verbs }
-import ./access { Schools, User }
+import ./access
 import ./damm
-import ./equipment { Asset, AssetColumns }
+import ./entries { Entry, EntryRow, shows }
 import ./numbering { Digits, Tag }
-import ./schools { School }
 import ./slips
 
-pub fn add_routes(edit router: http.Router<Text>) {
-  router.read("GET /lookup", look_up)
-  router.query("GET /schools/:id/assets", list_assets)
-}
+pub fn add_routes(edit router: http.Router<Text>) { router.read("GET /lookup", look_up) }
 
 data Typed is http.Query { tag: Text }
-
-// `asset` is none until someone records what the label was stuck on, and once that's removed.
-data Entry { tag: Tag, school: School, asset: Asset? }
-Entry is Json { writes_null = true }
 
 data Mistyped { suggestions: List<Entry> }
 
@@ -73,24 +61,6 @@ fn look_up(user: SignedIn<Text>, typed: Typed) -> Outcome {
   if issued_among(user, [tag]).first() is some(found) { :found(found.entry()) } else { :not_issued }
 }
 
-fn list_assets(user: User, edit tx: Tx, id: Id<Schools>, paging: owned.Wanted<100>) -> Page<Entry> {
-  school = error.found(tx.find<School>(access.own_schools(user), id))
-  held: sql.Rows<EntryRow> = """
-    select number, school_id, {school.name}::text as school_name, description, serial_number, location
-    from {access.own_assets(user)} where school_id = by_index({school.id})
-    """
-  page = tx.page<EntryRow>(held, "number", paging.page())
-  Page { items: page.items.map(row => row.entry()), next: page.next }
-}
-
-// An issued tag, with the school that holds it and whatever was recorded under it.
-data EntryRow is Row {
-  number: Tag,
-  school_id: Id<Schools>,
-  school_name: Text,
-  recorded: AssetColumns,
-}
-
 fn issued_among(user: SignedIn<Text>, tags: [Tag]) -> List<EntryRow> {
   db.all<EntryRow>("""
     select holding.number, school.id as school_id, school.name as school_name,
@@ -99,16 +69,6 @@ fn issued_among(user: SignedIn<Text>, tags: [Tag]) -> List<EntryRow> {
     join {access.all_schools(user)} on school.id = holding.school_id
     where holding.number = any({tags}) order by holding.number
     """)
-}
-
-fn EntryRow.entry(self) -> Entry {
-  claim shows(result, self)
-
-  Entry {
-    tag: @number,
-    school: School { id: @school_id, name: @school_name },
-    asset: @recorded.asset(),
-  }
 }
 
 // ## What a right answer is
@@ -137,16 +97,4 @@ spec fn is_right(outcome: Outcome, typed: Digits, issued: [EntryRow]) -> Bool {
         }
       }
   }
-}
-
-spec fn shows(entry: Entry, row: EntryRow) -> Bool {
-  entry.tag == row.number
-    and entry.school.id == row.school_id
-    and entry.school.name == row.school_name
-    and match entry.asset {
-      none => row.recorded.description is none
-      some(asset) => row.recorded.description == some(asset.description)
-        and asset.serial_number == row.recorded.serial_number
-        and asset.location == row.recorded.location
-    }
 }

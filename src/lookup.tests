@@ -1,6 +1,6 @@
 import keys { FakeKeys }
 import server/scenarios { TestClient, anonymous }
-import ./scenes { elm, listed, oak, order, record, with_district }
+import ./scenes { elm, oak, order, record, with_district }
 
 with scenarios
 with Keys, KeyChecks = FakeKeys.with_keys([("DATABASE_URL", "".bytes)])
@@ -68,27 +68,6 @@ test "a tag is only suggested once it has been issued, and comes with its asset"
     reply = district.ann.get("/lookup?tag=10000014")
     expect reply.text_at("suggestions.1.asset.description") == "Projector"
     expect reply.text_at("suggestions.1.school.name") == "Elm Middle"
-  })
-}
-
-test "a school lists its tags that have an asset, in number order, each like a suggestion" {
-  with_district(district => {
-    (ann, path) = (district.ann, "/schools/{oak}/assets")
-    _ = order(ann, oak, 3)
-    _ = order(district.eve, elm, 1)
-    expect listed(ann.get(path), "tag") == []
-    _ = record(ann, "10000020", "Projector")
-    _ = ann.put("/assets/10000012", `{"description": "Laptop", "location": "Room 12"}`)
-    _ = record(district.eve, "10000036", "Drill")
-
-    expect ann.get(path).json_at("items") == ann.get("/lookup?tag=10000021").json_at("suggestions")
-    expect listed(district.manager.get(path), "tag") == ["10000012", "10000020"]
-    expect district.eve.get(path).status() == 404
-    expect district.manager.get("/schools/99/assets").status() == 404
-
-    first = ann.get("{path}?limit=1")
-    expect listed(first, "tag") == ["10000012"]
-    expect listed(ann.get("{path}?after={first.text_at("next")}"), "tag") == ["10000020"]
   })
 }
 
