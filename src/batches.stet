@@ -92,9 +92,5 @@ fn list_batches(user: User, paging: owned.Wanted<100>) -> Page<Batch> {
 fn download_sheet(user: User, edit tx: Tx, id: Id<Batches>) -> http.Response {
   batch = error.found(tx.find<Batch>(access.own_batches(user), id))
   school = row.required(tx.find<School>(access.own_schools(user), batch.school_id))
-  tags = tx.all<Tag>("""
-    select number from {access.own_holdings(user)} holding
-    where batch_id = {id} and school_id = {school.id} order by number
-    """)
-  labels.sheet("batch-{id}.csv", school, tags)
+  labels.sheet(edit tx, user, "batch-{id}.csv", school, "batch_id = {id}")
 }

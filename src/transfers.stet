@@ -9,7 +9,7 @@ import server/owned
 import server/row
 import server/row_ids { Id }
 import server/verbs { Verbs }
-import ./access { Schools, TagState, Transfers, User }
+import ./access { Holding, Schools, TagState, Transfers, User }
 import ./labels
 import ./numbering { Tag }
 import ./schools { School }
@@ -129,11 +129,8 @@ fn download_sheet(user: User, edit tx: Tx, id: Id<Transfers>) -> http.Response {
     fail error.conflict("That transfer is {transfer.status}.", code: "not_accepted")
   }
 
-  tags = tx.all<Tag>("""
-    select number from {access.own_holdings(user)} holding
-    where number = any({to_look_up(transfer.tags)}) and school_id = {receiver.id} order by number
-    """)
-  labels.sheet("transfer-{id}.csv", receiver, tags)
+  sent: sql.Where<Holding> = "number = any({to_look_up(transfer.tags)})"
+  labels.sheet(edit tx, user, "transfer-{id}.csv", receiver, sent)
 }
 
 // A third school gets 404, and the sender 403.
