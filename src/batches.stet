@@ -54,7 +54,8 @@ fn issue_batch(user: User, edit tx: Tx, order: Order) -> Created<Batch> {
     tags.map(number => IssuedTag { number, batch_id: batch.id }),
   )
 
-  // After a restore, this is the only record of the batches that the backup lacks.
+  // A restore goes by this line, and by the schools' sheets, to begin above the batches that its
+  // backup lacks. README.md has the steps.
   tx.log_after_commit("issued batch {batch.id}, with tags {batch.first_tag} to {batch.last_tag}")
   Created(batch)
 }

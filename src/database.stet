@@ -304,8 +304,9 @@ pub Migrations is db.Schema {
         """,
     ),
 
-    // A removed asset leaves a row with no description, so that its tag keeps its school and any
-    // pending transfer. An older build would list that tag, and let it be sent.
+    // A removed asset leaves a row with no description, so that its tag keeps its school. An older
+    // build would list that tag, and let it be sent. A later step, `asset_is_kept_in_transfer`,
+    // refuses a removal while the tag is in a pending transfer.
     db.step("allow_removed_asset", "alter table asset alter column description drop not null")
       .block_rollback(),
     db.step(

@@ -7,7 +7,7 @@ import settings
 import system
 import server/account
 import server/config
-import server/db { Db, Tx }
+import server/db { Db }
 import server/http
 import server/mail
 import server/members_sql
@@ -25,7 +25,7 @@ import ./schools
 import ./technicians
 import ./transfers
 
-// Only the routes for getting in, and the readiness check, are open to the public.
+// Only the routes for getting in, and /healthz, are open to the public.
 claim before http.Router.adds(_, route, _) {
   route.entry is :credential | :maybe_staff | :staff
     or route.text is "POST /login" | "POST /forgot" | "POST /password" | "GET /healthz"
@@ -45,6 +45,8 @@ fn add_routes(edit router: http.Router<Text>, sender: Text) {
   lookup.add_routes(edit router)
   transfers.add_routes(edit router)
   router.background(() => account_mail.send_codes(sender))
+
+  // This only shows that the server answers. It doesn't try the database.
   router.health("/healthz", () => true)
 }
 

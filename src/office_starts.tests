@@ -47,7 +47,7 @@ type Step =
 
 type Steps = List<Step> where it.size <= 8
 
-// What the ticket says that each person has. A session or a code is ended for good.
+// What each person should have, by README.md's rules. A session or a code is ended for good.
 type Office {
   manager: Person = :first,
   passwords: Map<Person, Text> = Map.of_pairs([(Person.first, copy manager_password)]),

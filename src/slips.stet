@@ -1,5 +1,5 @@
 // Works out which tags a mistyped number could have come from.
-import ./damm { Digit, is_changed_at, is_one_slip, is_swapped_at }
+import ./damm { is_changed_at, is_one_slip, is_swapped_at }
 import ./numbering { Digits, Tag, tag_size }
 
 // Returns every tag that one slip turns into `typed`, whether or not it has been issued.

@@ -71,7 +71,7 @@ fn Model.is_pending(self, label: Label) -> Bool {
   @moves.any(move => move.status == "pending" and move.labels.has(label))
 }
 
-// Each of these four returns the status that the ticket gives.
+// Each of these four returns the status that NOTES.md and README.md give.
 fn Model.send(edit self, by: Caller, from: Place, to: Place, labels: [Label]) -> Int {
   if from == to or (labels is [first, second] and first == second) { return 400 }
   if not by.is_of(from, from) { return 404 }
