@@ -11,10 +11,6 @@ def back_up(file="backup"):
     subprocess.run(["pg_dump", "-Fc", "-f", file, os.environ["DATABASE_URL"]], check=True)
 
 
-def whole_log():
-    return Path("servers.log").read_text()
-
-
 def restore(log, reported_tags=(), manager=MANAGER, file="backup"):
     """Takes what's left of the log, and the highest tag of each school that has one."""
     stop_all()

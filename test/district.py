@@ -1,11 +1,12 @@
 #!/usr/bin/env python3
 # Runs two copies of the built server on one database, and orders the largest batches from both at
 # once.
-import csv
-import io
 from concurrent.futures import ThreadPoolExecutor
 
-from service import MANAGER, PORTS, call, join, start, stop_all
+from service import PORTS, call, start, stop_all
+from steps import add_school, join, log_in, look_up, order, sheet
+
+LONGEST_NAME = "É" * 100
 
 DAMM = """0317598642 7092154863 4206871359 1750983426 6123045978
           3674209581 5869720134 8945362017 9438617205 2581436790""".split()
@@ -26,19 +27,18 @@ def slips(tag):
 
 def labels(token, school, count, port):
     """Orders a batch, and returns the tags on its sheet."""
-    batch = call(201, "POST", "/batches", token, {"school_id": school["id"], "count": count}, port)
-    sheet = call(200, "GET", f"/batches/{batch['id']}/sheet", token, port=port)
-    rows = list(csv.DictReader(io.StringIO(sheet)))
-    assert len(rows) == count and all(row["school"] == school["name"] for row in rows)
+    batch = order(token, school, count, port)
+    rows = sheet(token, f"/batches/{batch['id']}", port)
+    assert len(rows) == count and all(row["school"] == LONGEST_NAME for row in rows)
     return [row["tag"] for row in rows]
 
 
 try:
     for port in PORTS:
         start(port)
-    manager = call(200, "POST", "/login", body=MANAGER)["token"]
-    school = call(201, "POST", "/schools", manager, {"name": "É" * 100})
-    people = [join(manager, f"{name}@oak.example", school["id"]) for name in ["ann", "bo", "cy"]]
+    manager = log_in()
+    school = add_school(manager, LONGEST_NAME)
+    people = [join(manager, f"{name}@oak.example", school) for name in ["ann", "bo", "cy"]]
 
     with ThreadPoolExecutor(24) as pool:
         batches = pool.map(lambda i: labels(people[i % 3], school, 1000, PORTS[i % 2]), range(48))
@@ -55,9 +55,9 @@ try:
     meant = issued[12_345]
     asset = {field: "é" * 200 for field in ["description", "serial_number", "location"]}
     call(204, "PUT", f"/assets/{meant}", people[0], asset)
-    assert call(200, "GET", f"/lookup?tag={meant}", people[1])["asset"] == asset
+    assert look_up(people[1], meant)["asset"] == asset
     for typed in slips(meant):
-        suggestions = call(200, "GET", f"/lookup?tag={typed}", people[1])["suggestions"]
+        suggestions = look_up(people[1], typed)["suggestions"]
         assert [entry["tag"] for entry in suggestions] == sorted(slips(typed).intersection(issued))
 finally:
     stop_all()

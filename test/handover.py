@@ -4,7 +4,8 @@ import os
 import subprocess
 from concurrent.futures import ThreadPoolExecutor
 
-from service import MANAGER, PORTS, call, join, send, sql, start, stop_all, wait_for
+from service import MANAGER, PORTS, call, send, sql, start, stop_all, wait_for
+from steps import add_school, join, log_in, order
 
 
 def person(name):
@@ -25,8 +26,8 @@ def count_connections(condition):
 
 try:
     start(PORTS[0])
-    former = call(200, "POST", "/login", body=MANAGER)["token"]
-    oak = call(201, "POST", "/schools", former, {"name": "Oak"})["id"]
+    former = log_in()
+    oak = add_school(former, "Oak")
     ann = join(former, "ann@oak.example", oak)
 
     # An order that's being saved holds up the handover, so it can't be saved afterward.
@@ -35,11 +36,11 @@ try:
         with subprocess.Popen(psql, stdin=subprocess.PIPE, text=True) as lock_holder:
             print("begin; lock tag_counter;", file=lock_holder.stdin, flush=True)
             wait_for(lambda: count_connections("query like 'lock%' and state <> 'active'"), "the lock")
-            order = pool.submit(call, 201, "POST", "/batches", former, {"school_id": oak, "count": 1})
+            ordering = pool.submit(order, former, oak, 1)
             wait_for(lambda: count_connections("wait_event_type = 'Lock'") == 1, "the order to wait")
             handover = pool.submit(take_office, PORTS[1], person("new"))
             wait_for(lambda: count_connections("wait_event_type = 'Lock'") == 2, "the handover to wait")
-        tag = order.result()["first_tag"]
+        tag = ordering.result()["first_tag"]
         handover.result()
 
     for port in PORTS:

@@ -1,7 +1,8 @@
 #!/usr/bin/env python3
 # Checks that a request's work doesn't grow with the inventory, past transfers or removed assets. It
 # counts the rows that Postgres reads, which doesn't depend on how fast the machine is.
-from service import MANAGER, PORTS, call, join, sql, start, stop_all, wait_for
+from service import PORTS, call, sql, start, stop_all, wait_for
+from steps import accept, add_school, cancel, join, log_in, send_transfer
 
 # Postgres plans a statement anew at its first few uses, and may then settle on another plan.
 REPEATS = 12
@@ -50,14 +51,6 @@ def add_old_transfers(sender, receiver, count):
         """)
 
 
-def send_and_close(sender, receiver, tags, how):
-    """Each end is a school and the token of someone there. Returns the transfer's id."""
-    body = {"from_school_id": sender[0], "to_school_id": receiver[0], "tags": tags}
-    transfer = call(201, "POST", "/transfers", sender[1], body)["id"]
-    call(200, "POST", f"/transfers/{transfer}/{how}", receiver[1])
-    return transfer
-
-
 def rows_read_so_far():
     """A connection reports its counts as it ends, so this stops the server."""
     stop_all()
@@ -82,9 +75,9 @@ def rows_read_by(send, *request):
 
 try:
     start(PORTS[0])
-    manager = call(200, "POST", "/login", body=MANAGER)["token"]
+    manager = log_in()
     names = ["Oak", "Elm", "Pine"]
-    oak, elm, pine = (call(201, "POST", "/schools", manager, {"name": name})["id"] for name in names)
+    oak, elm, pine = (add_school(manager, name) for name in names)
     ann, bo = join(manager, "ann@oak.example", oak), join(manager, "bo@elm.example", elm)
 
     # Elm's few batches and transfers are older than Oak's many.
@@ -121,17 +114,16 @@ try:
     oaks = sql(f"select number from asset where school_id = {oak} order by number").split()
     for who, at_oak, at_elm in [("technicians", ann, bo), ("the manager", manager, manager)]:
         for tags in [oaks[-1:], oaks[::50]]:
-            ends = (oak, at_oak), (elm, at_elm)
 
             def there_and_back():
-                send_and_close(*ends, tags, "accept")
-                return send_and_close(*reversed(ends), tags, "accept")
+                accept(at_elm, send_transfer(at_oak, oak, elm, tags))
+                return accept(at_oak, send_transfer(at_elm, elm, oak, tags))["id"]
 
             start(PORTS[0])
             sheet = f"/transfers/{there_and_back()}/sheet"
             for what, requests, send in [
                 ("sending and accepting", 4, there_and_back),
-                ("sending and canceling", 2, lambda: send_and_close(*ends, tags, "cancel")),
+                ("sending and canceling", 2, lambda: cancel(at_elm, send_transfer(at_oak, oak, elm, tags))),
                 ("the sheet", 1, lambda: call(200, "GET", sheet, at_oak)),
             ]:
                 read = rows_read_by(send) / requests

@@ -5,9 +5,8 @@ import os
 import subprocess
 from itertools import product
 
-from service import MANAGER, PORTS, call, send, settings, start, stop_all
-
-SUCCESSOR = MANAGER | {"email": "new@district.example"}
+from service import MANAGER, PORTS, SUCCESSOR, send, settings, start, stop_all
+from steps import log_in
 
 # README.md's settings, the others that `stet needs -v` lists, and the runtime's.
 NAMES = """
@@ -24,7 +23,7 @@ def hand_over():
     """Returns the new manager's token."""
     stop_all()
     start(PORTS[0], SUCCESSOR)
-    return call(200, "POST", "/login", body=SUCCESSOR)["token"]
+    return log_in(SUCCESSOR)
 
 
 def try_start(changes):
@@ -45,7 +44,7 @@ def has_office(token):
 
 try:
     start(PORTS[0])
-    call(200, "POST", "/login", body=MANAGER)
+    log_in()
     token = hand_over()
 
     # Port 0 asks for any free port.

@@ -1,21 +1,15 @@
 #!/usr/bin/env python3
 # Restores a backup that was taken while an invitation was waiting for the relay.
-import re
-
-from backups import back_up, restore, whole_log
-from service import MANAGER, PASSWORD, PORTS, call, join, mailed_code, sql, start, stop_all, wait_for
+from backups import back_up, restore
+from service import PORTS, call, sql, start, stop_all, wait_for, whole_log
+from steps import PASSWORD, add_school, codes_since, join, log_in, reset_code, use_code
 
 CY = "cy@oak.example"
-
-
-def log_in():
-    return call(200, "POST", "/login", body=MANAGER)["token"]
-
 
 try:
     start(PORTS[0])
     manager = log_in()
-    oak = call(201, "POST", "/schools", manager, {"name": "Oak High"})["id"]
+    oak = add_school(manager, "Oak High")
     join(manager, "ann@oak.example", oak)
     stop_all()
 
@@ -30,12 +24,11 @@ try:
     restore(earlier)
     for _ in range(2):
         wait_for(lambda: int(sql("select count(*) from st_call")) == 0, "the mails to be tried")
-        for code in re.findall(r"Code: ([\w.-]+)", whole_log()[len(earlier):]):
-            call(403, "POST", "/password", body={"code": code, "password": PASSWORD})
+        for code in codes_since(earlier):
+            use_code(403, code)
         call(202, "POST", "/forgot", body={"email": CY})
 
     join(log_in(), CY, oak)
-    reset = mailed_code(lambda: call(202, "POST", "/forgot", body={"email": "ann@oak.example"}))
-    call(204, "POST", "/password", body={"code": reset, "password": PASSWORD + " again"})
+    use_code(204, reset_code("ann@oak.example"), PASSWORD + " again")
 finally:
     stop_all()

@@ -3,23 +3,15 @@
 # however little the other two show.
 from itertools import product
 
-from backups import back_up, restore, whole_log
-from service import MANAGER, PORTS, call, join, start, stop_all
-
-
-def log_in():
-    return call(200, "POST", "/login", body=MANAGER)["token"]
-
-
-def order(token, school, count):
-    return call(201, "POST", "/batches", token, {"school_id": school, "count": count})
-
+from backups import back_up, restore
+from service import PORTS, start, stop_all, whole_log
+from steps import add_school, join, log_in, order
 
 try:
     start(PORTS[0])
     manager = log_in()
     names = ["Oak High", "Elm Middle"]
-    oak, elm = (call(201, "POST", "/schools", manager, {"name": name})["id"] for name in names)
+    oak, elm = (add_school(manager, name) for name in names)
     ann = join(manager, "ann@oak.example", oak)
     assert order(ann, oak, 3)["last_tag"] == "10000020"
 

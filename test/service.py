@@ -1,16 +1,16 @@
-# What the scripts share. Each is given the program in PROGRAM, a free port in PORT and an empty
-# database in DATABASE_URL.
+# Runs the built server for a script, and reaches it and its database. Each script is given the program
+# in PROGRAM, a free port in PORT and an empty database in DATABASE_URL.
 import http.client
 import json
 import os
-import re
 import socket
 import subprocess
 import time
+from pathlib import Path
 
 PORTS = [int(os.environ["PORT"]), int(os.environ["PORT"]) + 1]
 MANAGER = {"email": "office@district.example", "password": "the manager's password"}
-PASSWORD = "a technician's password"
+SUCCESSOR = MANAGER | {"email": "new@district.example"}
 servers = []
 
 
@@ -51,6 +51,10 @@ def stop_all():
         server.wait()
 
 
+def whole_log():
+    return Path("servers.log").read_text()
+
+
 def send(method, path, token=None, body=None, port=PORTS[0]):
     """Returns the reply's status, and its JSON or its text."""
     headers = {"Content-Type": "application/json"}
@@ -69,31 +73,6 @@ def call(status, method, path, token=None, body=None, port=PORTS[0]):
     got, reply = send(method, path, token, body, port)
     assert got == status, (method, path, got, reply)
     return reply
-
-
-def mailed_code(ask):
-    """Calls `ask`, and returns the code in the mail that's then logged."""
-    seen = os.path.getsize("servers.log")
-    ask()
-
-    def mailed():
-        with open("servers.log", "rb") as log:
-            return re.search(rb"Code: ([\w.-]+)", log.read()[seen:])
-
-    return wait_for(mailed, "the mail")[1].decode()
-
-
-def invite(manager, email, school_id):
-    """Returns the invitation's code."""
-    invitation = {"email": email, "school_id": school_id}
-    return mailed_code(lambda: call(201, "POST", "/technicians", manager, invitation))
-
-
-def join(manager, email, school_id):
-    """Invites a technician, who accepts and logs in. Returns their token."""
-    code = invite(manager, email, school_id)
-    call(204, "POST", "/password", body={"code": code, "password": PASSWORD})
-    return call(200, "POST", "/login", body={"email": email, "password": PASSWORD})["token"]
 
 
 def sql(statements):

@@ -2,7 +2,8 @@
 # Races the largest transfers between two copies of the built server, which share one database.
 from concurrent.futures import ThreadPoolExecutor
 
-from service import MANAGER, PORTS, call, join, send, start, stop_all
+from service import PORTS, call, send, start, stop_all
+from steps import add_school, join, log_in, look_up, order, record_laptop, sheet, transfer_body
 
 
 def at_once(*requests):
@@ -22,26 +23,25 @@ def pages_of(school):
 
 
 def transfer(sender, receiver, tags):
-    body = {"from_school_id": sender, "to_school_id": receiver, "tags": tags}
-    return "/transfers", technician[sender], body
+    return "/transfers", technician[sender], transfer_body(sender, receiver, tags)
 
 
 def on_sheet(path, school):
-    return [line.split(",")[0] for line in call(200, "GET", path, technician[school]).splitlines()[1:]]
+    return [row["tag"] for row in sheet(technician[school], path)]
 
 
 try:
     for port in PORTS:
         start(port)
-    manager = call(200, "POST", "/login", body=MANAGER)["token"]
-    schools = [call(201, "POST", "/schools", manager, {"name": name})["id"] for name in ["Oak", "Elm", "Pine"]]
+    manager = log_in()
+    schools = [add_school(manager, name) for name in ["Oak", "Elm", "Pine"]]
     technician = {school: join(manager, f"{school}@district.example", school) for school in schools}
 
     holder = schools[0]
-    batch = call(201, "POST", "/batches", manager, {"school_id": holder, "count": 1000})
-    tags = on_sheet(f"/batches/{batch['id']}/sheet", holder)
+    batch = order(manager, holder, 1000)
+    tags = on_sheet(f"/batches/{batch['id']}", holder)
     for tag in tags:
-        call(204, "PUT", f"/assets/{tag}", manager, {"description": "Laptop", "location": "Room 12"})
+        record_laptop(manager, tag)
 
     for _ in range(6):
         first, second = (school for school in schools if school != holder)
@@ -55,7 +55,7 @@ try:
         assert sorted(status for status, _ in replies) == [200, 409], replies
         if replies[0][0] == 200:
             holder = receiver
-            assert on_sheet(f"{path}/sheet", holder) == tags
+            assert on_sheet(path, holder) == tags
 
         for school in schools:
             in_ten_pages = [tags[at:at + 100] for at in range(0, 1000, 100)]
@@ -79,7 +79,7 @@ try:
                 for status, reply in [sending.result(), removing.result()]
             ]
             assert outcome in ([(201, None), (409, "in_transfer")], [(409, "no_asset"), (204, None)]), outcome
-            has_asset = call(200, "GET", f"/lookup?tag={tag}", manager)["asset"] is not None
+            has_asset = look_up(manager, tag)["asset"] is not None
             assert has_asset == (outcome[0][0] == 201)
 finally:
     stop_all()
