@@ -7,6 +7,15 @@ from steps import accept, add_school, cancel, join, log_in, send_transfer
 # Postgres plans a statement anew at its first few uses, and may then settle on another plan.
 REPEATS = 12
 
+# A request may read a few rows for each thing that it shows or saves, since access rules, foreign keys
+# and triggers look its tag, record and batch up again. It may also read some whatever its size, as for
+# the limit on orders. Both are generous, but allow far fewer than going through Oak's 5,000 batches or
+# transfers for a page, or its 50,000 assets for a transfer.
+ROWS_PER_THING = 10
+ROWS_PER_REQUEST = 90
+
+too_costly = []
+
 
 def add_old_batches(school_id, count):
     """Adds that many batches of ten tags, from last year. Every tag has an asset."""
@@ -65,19 +74,77 @@ def rows_read_so_far():
         """))
 
 
-def rows_read_by(send, *request):
+def check_cost(what, things, act, requests=1):
+    """`act` sends that many requests, each of which shows or saves that many things."""
     before = rows_read_so_far()
     start(PORTS[0])
     for _ in range(REPEATS):
-        send(*request)
-    return (rows_read_so_far() - before) / REPEATS
+        act()
+    read = (rows_read_so_far() - before) / REPEATS / requests
+    assert read > 0, "Postgres isn't counting the rows that it reads"
+    if read > ROWS_PER_REQUEST + ROWS_PER_THING * things:
+        too_costly.append(f"{what} read {read:.0f} rows")
 
 
-try:
+def check_routes(who, token, school):
+    """Each route is listed with how many things it shows or saves."""
+    batch, tag = sql(f"""
+        select id, first_tag from batch where school_id = {school} order by id limit 1
+        """).strip().split("|")
+    mistyped = tag[:7] + str((int(tag[7]) + 1) % 10)
+
+    for things, status, method, path, body in [
+        (1, 204, "PUT", f"/assets/{tag}", {"description": "Drill"}),
+        (1, 200, "GET", f"/lookup?tag={tag}", None),
+        (15, 200, "GET", f"/lookup?tag={mistyped}", None),
+        (10, 200, "GET", f"/batches/{batch}/sheet", None),
+        (100, 200, "GET", "/batches", None),
+        (100, 200, "GET", f"/schools/{school}/assets", None),
+        (100, 200, "GET", "/transfers", None),
+        (1, 201, "POST", "/batches", {"school_id": school, "count": 1}),
+        (100, 201, "POST", "/batches", {"school_id": school, "count": 100}),
+    ]:
+        check_cost(f"{method} {path} by {who}", things, lambda: call(status, method, path, token, body))
+
+
+def check_transfers(who, oak, at_oak, elm, at_elm, tags):
+    """Takes each school with the token of someone there. Oak holds the tags, before and after."""
+
+    def there_and_back():
+        accept(at_elm, send_transfer(at_oak, oak, elm, tags))
+        return accept(at_oak, send_transfer(at_elm, elm, oak, tags))["id"]
+
+    start(PORTS[0])
+    sheet = f"/transfers/{there_and_back()}/sheet"
+    for what, requests, act in [
+        ("sending and accepting", 4, there_and_back),
+        ("sending and canceling", 2, lambda: cancel(at_elm, send_transfer(at_oak, oak, elm, tags))),
+        ("the sheet", 1, lambda: call(200, "GET", sheet, at_oak)),
+    ]:
+        check_cost(f"{what} of {len(tags)} tags by {who}", len(tags), act, requests)
+
+
+def check_removals(who, token, tags):
+    """Takes each tag from the end of the list, and removes its asset."""
+    check_cost(f"a removal by {who}", 1, lambda: call(204, "DELETE", f"/assets/{tags.pop()}", token))
+
+
+def check_list_after_removals(callers, school, tags, count):
+    """Removes that many of the school's oldest assets, which would come before its first page."""
+    sql(f"""
+        update asset set description = null, serial_number = null, location = null
+        where school_id = {school} and number < '{tags[count]}';
+        analyze asset
+        """)
+    for who, token in callers:
+        what = f"the list by {who}, after {count} removals,"
+        check_cost(what, 100, lambda: call(200, "GET", f"/schools/{school}/assets", token))
+
+
+def main():
     start(PORTS[0])
     manager = log_in()
-    names = ["Oak", "Elm", "Pine"]
-    oak, elm, pine = (add_school(manager, name) for name in names)
+    oak, elm, pine = (add_school(manager, name) for name in ["Oak", "Elm", "Pine"])
     ann, bo = join(manager, "ann@oak.example", oak), join(manager, "bo@elm.example", elm)
 
     # Elm's few batches and transfers are older than Oak's many.
@@ -85,69 +152,26 @@ try:
     add_old_batches(oak, 5_000)
     add_old_transfers(elm, oak, 2)
     add_old_transfers(oak, pine, 5_000)
+    oaks_tags = sql(f"select number from asset where school_id = {oak} order by number").split()
 
-    too_costly = []
     for who, token, school in [("Ann", ann, oak), ("Bo", bo, elm), ("the manager", manager, oak)]:
-        batch, tag = sql(f"""
-            select id, first_tag from batch where school_id = {school} order by id limit 1
-            """).strip().split("|")
-        mistyped = tag[:7] + str((int(tag[7]) + 1) % 10)
+        check_routes(who, token, school)
 
-        # Each route that reaches the inventory, with how many things it shows or saves.
-        for things, status, method, path, body in [
-            (1, 204, "PUT", f"/assets/{tag}", {"description": "Drill"}),
-            (1, 200, "GET", f"/lookup?tag={tag}", None),
-            (15, 200, "GET", f"/lookup?tag={mistyped}", None),
-            (10, 200, "GET", f"/batches/{batch}/sheet", None),
-            (100, 200, "GET", "/batches", None),
-            (100, 200, "GET", f"/schools/{school}/assets", None),
-            (100, 200, "GET", "/transfers", None),
-            (1, 201, "POST", "/batches", {"school_id": school, "count": 1}),
-            (100, 201, "POST", "/batches", {"school_id": school, "count": 100}),
-        ]:
-            read = rows_read_by(call, status, method, path, token, body)
-            assert read > 0, "Postgres isn't counting the rows that it reads"
-            if read > 90 + 10 * things:
-                too_costly.append(f"{method} {path} by {who} read {read:.0f} rows")
-
-    # Each way between Oak and Elm, with the fewest tags and the most.
-    oaks = sql(f"select number from asset where school_id = {oak} order by number").split()
+    # These are the fewest tags that a transfer can have, and the most.
     for who, at_oak, at_elm in [("technicians", ann, bo), ("the manager", manager, manager)]:
-        for tags in [oaks[-1:], oaks[::50]]:
+        for tags in [oaks_tags[-1:], oaks_tags[::50]]:
+            check_transfers(who, oak, at_oak, elm, at_elm, tags)
 
-            def there_and_back():
-                accept(at_elm, send_transfer(at_oak, oak, elm, tags))
-                return accept(at_oak, send_transfer(at_elm, elm, oak, tags))["id"]
-
-            start(PORTS[0])
-            sheet = f"/transfers/{there_and_back()}/sheet"
-            for what, requests, send in [
-                ("sending and accepting", 4, there_and_back),
-                ("sending and canceling", 2, lambda: cancel(at_elm, send_transfer(at_oak, oak, elm, tags))),
-                ("the sheet", 1, lambda: call(200, "GET", sheet, at_oak)),
-            ]:
-                read = rows_read_by(send) / requests
-                if read > 90 + 10 * len(tags):
-                    too_costly.append(f"{what} of {len(tags)} tags by {who} read {read:.0f} rows")
-
-    to_remove = reversed(oaks)
-    for who, token in [("Ann", ann), ("the manager", manager)]:
-        read = rows_read_by(lambda: call(204, "DELETE", f"/assets/{next(to_remove)}", token))
-        if read > 100:
-            too_costly.append(f"a removal by {who} read {read:.0f} rows")
-
-    # Oak's oldest assets are gone, and so would come before its first page.
-    for removed in [2_000, 45_000]:
-        sql(f"""
-            update asset set description = null, serial_number = null, location = null
-            where school_id = {oak} and number < '{oaks[removed]}';
-            analyze asset
-            """)
-        for who, token in [("Ann", ann), ("the manager", manager)]:
-            read = rows_read_by(call, 200, "GET", f"/schools/{oak}/assets", token)
-            if read > 90 + 10 * 100:
-                too_costly.append(f"the list by {who}, after {removed} removals, read {read:.0f} rows")
+    callers = [("Ann", ann), ("the manager", manager)]
+    for who, token in callers:
+        check_removals(who, token, oaks_tags)
+    for count in [2_000, 45_000]:
+        check_list_after_removals(callers, oak, oaks_tags, count)
 
     assert not too_costly, "\n".join(too_costly)
+
+
+try:
+    main()
 finally:
     stop_all()
