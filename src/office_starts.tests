@@ -48,8 +48,10 @@ type Step =
 type Steps = List<Step> where it.size <= 8
 
 // What each person should have, by README.md's rules. A session or a code is ended for good.
+// Their mail goes to the address as it was spelled when they were first named.
 type Office {
   manager: Person = :first,
+  addresses: Map<Person, Text> = Map.of_pairs([(Person.first, copy Person.first.email)]),
   passwords: Map<Person, Text> = Map.of_pairs([(Person.first, copy manager_password)]),
   sessions: List<TestClient> = [],
   ended_sessions: List<TestClient> = [],
@@ -64,6 +66,7 @@ fn Office.end_sessions_and_code(edit self) {
 
 fn Office.start(edit self, person: Person, email: Str, password: Str) {
   start_with(email, password)
+  if not @addresses.has(person) { @addresses[person] = email }
   if not @passwords.has(person) { @passwords[person] = password }
   if person != @manager { @end_sessions_and_code() }
   @manager = person
@@ -83,7 +86,7 @@ fn Office.take_step(edit self, step: Step, password: Str) {
     :ask_for_code => if @code is none {
       since = checkpoint()
       expect scenes.forgot(@manager.email).status() == 202
-      @code = scenes.mailed_code(since, @manager.email)
+      @code = scenes.mailed_code(since, @addresses[@manager])
       expect since.outgoing_calls("MAIL").any(mail => mail.contains("Reset your"))
     }
     :use_code => if @code is some(code) {
@@ -145,6 +148,10 @@ test "a manager who's named again has the password that they last chose" {
     :name_nobody,
     :use_code,
   ])
+}
+
+test "a manager who was named in capitals can ask for a code in small letters" {
+  check_starts([:name_in_capitals(:third), :ask_for_code, :use_code])
 }
 
 test "a start with a wrong setting is refused, and changes nobody's access" {
